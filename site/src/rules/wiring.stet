@@ -1,0 +1,33 @@
+// What's hidden in the walls: which cellar end is which attic end, and which wire is broken.
+import random
+import ./ends { places }
+
+// A wire is known by the place of its cellar end, and `attic_places` says where each comes out.
+pub type Wiring { pub readonly attic_places: List<Int>, pub readonly broken: Int? }
+  // Each cellar end matches one attic end, and each attic end matches one cellar end.
+  claim is_one_to_one(@attic_places)
+  claim if @broken is some(wire) { 0 <= wire < @attic_places.size }
+
+fn is_one_to_one(attic_places: [Int]) -> Bool {
+  attic_places.all(place => 0 <= place < attic_places.size)
+    and places(attic_places.size).all(place => attic_places.count(other => other == place) == 1)
+}
+
+// Returns none unless the ends match one to one, and any broken wire is among them.
+pub fn Wiring.of(attic_places: [Int], broken: Int? = none) -> Wiring? {
+  if not is_one_to_one(attic_places) { return none }
+  if broken is some(wire) and not (0 <= wire < attic_places.size) { return none }
+  Wiring { attic_places, broken }
+}
+
+pub fn Wiring.tangled(edit rng: random.Rng, count: Size, has_break: Bool) -> Wiring {
+  require count > 0
+  claim result.count() == count
+  claim (result.broken is not none) == has_break
+
+  var attic_places = places(count)
+  rng.shuffle(edit attic_places)
+  Wiring { attic_places, broken: if has_break { rng.below(count) } else { none } }
+}
+
+pub fn Wiring.count(self) -> Size { @attic_places.size }
