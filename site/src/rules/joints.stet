@@ -5,7 +5,7 @@ import ./ends { places }
 pub type Group = List<Int>
 
 // What a house's toolbox can't do.
-pub type Limit = unlimited | pairs_only | clamps(Int)
+pub type Limit = unlimited | pairs_only | clamps(Size)
 
 pub fn Limit.allows(self, bundles: [Group]) -> Bool {
   match self {

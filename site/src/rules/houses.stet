@@ -1,0 +1,29 @@
+// The houses on the street, from the easiest to the hardest.
+import random
+import ./joints { Limit }
+import ./wiring { Wiring }
+
+pub table House | title: Str  | wires: Size | limit: Limit | has_break: Bool {
+  cottage       | "Cottage"   | 6           | :unlimited   | false
+  townhouse     | "Townhouse" | 15          | :unlimited   | false
+  bakery        | "Bakery"    | 15          | :clamps(2)   | false
+  inn           | "Inn"       | 15          | :pairs_only  | false
+  school        | "School"    | 15          | :clamps(2)   | true
+  mill          | "Mill"      | 15          | :clamps(1)   | true
+  manor         | "Manor"     | 15          | :unlimited   | true
+}
+
+// The same seed always gives a house the same wiring.
+pub fn House.wiring(self, seed: Int) -> Wiring {
+  claim result.count() == @wires and (result.broken is not none) == @has_break
+
+  var rng = random.stream(seed, Int(self))
+  Wiring.tangled(edit rng, @wires, @has_break)
+}
+
+pub fn House.next(self) -> House? { House.all.get(Int(self) + 1) }
+
+expect House.inn.wiring(7) == House.inn.wiring(7)
+expect House.inn.wiring(7) != House.inn.wiring(8)
+expect House.inn.wiring(7) != House.bakery.wiring(7)
+expect House.cottage.next() == House.townhouse and House.manor.next() is none

@@ -1,0 +1,140 @@
+// One attempt at one house. The player and the electrician both play by these moves, and since the
+// circuit is private, neither can see the wiring except through the buzzer and the main switch.
+import ./circuit { Circuit }
+import ./ends { End, Floor, places }
+import ./joints { Group, Joints, Limit }
+import ./tags { Tags }
+import ./trips { Trip }
+import ./wiring { Wiring }
+
+// A spare fuse is a flight of stairs away, and a flight back.
+pub const climbs_per_fuse = 2
+
+// The places to solder, snip or buzz are on the floor where the player stands.
+pub type Move =
+  | solder(Group)
+  | snip(Group)
+  | buzz(Int)
+  | climb
+  | tag(cellar: Int, attic: Int)
+  | untag(cellar: Int)
+  | switch_on
+
+pub type Refusal = finished | no_such_end | over_limit | tags_missing | tried_before
+
+pub type Job {
+  circuit: Circuit,
+  pub readonly limit: Limit,
+  pub readonly trips: List<Trip> = [],
+  pub readonly tags: Tags = Tags(),
+  // Each of these sets of tags has blown a fuse.
+  pub readonly blown: List<Tags> = [],
+  pub readonly is_lit: Bool = false,
+}
+  claim @limit.allows(@circuit.cellar.bundles) and @limit.allows(@circuit.attic.bundles)
+  // A house is never lit while a tag is wrong or missing.
+  claim if @is_lit { are_right(@tags, @circuit.wiring) }
+
+pub spec fn are_right(tags: Tags, wiring: Wiring) -> Bool {
+  every wire in 0..wiring.count() { tags.pairs.get(wire) == wiring.attic_places[wire] }
+}
+
+pub fn Job.new(wiring: Wiring, limit: Limit) -> Job { Job { circuit: Circuit { wiring }, limit } }
+
+pub fn Job.wires(self) -> Size { @circuit.wiring.count() }
+
+pub fn Job.has_break(self) -> Bool { @circuit.wiring.broken is not none }
+
+// Which wire was broken stays a secret until the house is lit.
+pub fn Job.spliced_wire(self) -> Int? {
+  if @is_lit { @circuit.wiring.broken } else { none }
+}
+
+pub fn Job.floor(self) -> Floor {
+  if @trips.size % 2 == 0 { :cellar } else { :attic }
+}
+
+pub fn Job.climbs(self) -> Int { @trips.size + climbs_per_fuse * @blown.size }
+
+pub fn Job.joints(self, floor: Floor) -> read Joints { @circuit.joints(floor) }
+
+// Returns the places on this floor that buzz while the clip is on `place`, which is among them.
+pub fn Job.buzzing(self, place: Int) -> Group {
+  require 0 <= place < @wires()
+  claim every probe in 0..@wires() {
+    result.has(probe)
+      == @circuit.has_path(End { floor: @floor(), place }, End { floor: @floor(), place: probe })
+  }
+
+  @circuit.buzzing(End { floor: @floor(), place })
+}
+
+// Returns how many tags are wrong, but only if they've already cost a fuse.
+pub fn Job.known_mistakes(self) -> Int? {
+  if @blown.has(@tags) { @mistakes() } else { none }
+}
+
+fn Job.mistakes(self) -> Int {
+  places(@wires()).count(wire => @tags.pairs.get(wire) != @circuit.wiring.attic_places[wire])
+}
+
+pub fn Job.apply(edit self, move: Move) {
+  claim if fails { identical(self, old self) }
+  claim identical(@circuit.wiring, old @circuit.wiring) and @limit == old @limit
+
+  // The other floor's joints are out of reach, and every trip there is counted.
+  claim identical(@circuit.joints(old @floor().other()), old @circuit.joints(@floor().other()))
+  claim @trips.size == old @trips.size + if succeeds and move == :climb { 1 } else { 0 }
+
+  if @is_lit { fail Refusal.finished }
+  match move {
+    :solder(chosen) => @refit(@joints(@floor()).soldered(chosen, @wires()))
+    :snip(chosen) => @refit(@joints(@floor()).snipped(chosen))
+    :buzz(place) => @note_buzz(@existing(place))
+    :climb => @trips.push(Trip { from: @floor(), soldered: @joints(@floor()).groups(@wires()) })
+    :tag(cellar, attic) => @tags.tie(@existing(cellar), @existing(attic))
+    :untag(cellar) => @tags.untie(cellar)
+    :switch_on => @switch_on()
+  }
+}
+
+// Returns the job after these moves, leaving out any that are refused.
+pub fn Job.after(self, moves: [Move]) -> Job {
+  claim identical(result.circuit.wiring, @circuit.wiring) and result.limit == @limit
+
+  var job = self
+  for move in moves {
+    job.apply(move) catch _ { continue }
+  }
+
+  job
+}
+
+fn Job.existing(self, place: Int) -> Int {
+  if not (0 <= place < @wires()) { fail Refusal.no_such_end }
+  place
+}
+
+fn Job.refit(edit self, take joints: Joints) {
+  if not @limit.allows(joints.bundles) { fail Refusal.over_limit }
+  @circuit.joints(@floor()) = joints
+}
+
+// A buzz that runs through a joint on this floor is left out of the notebook, since it doesn't
+// show how the other floor was bundled.
+fn Job.note_buzz(edit self, place: Int) {
+  group = @buzzing(place)
+  if @trips.is_empty() or group.any(other => @joints(@floor()).holds(other)) { return }
+
+  edit heard = @trips[@trips.size - 1].heard
+  if not heard.has(group) { heard.push(group) }
+}
+
+fn Job.switch_on(edit self) {
+  require not @is_lit
+  claim if succeeds { @is_lit == are_right(@tags, @circuit.wiring) }
+
+  if not places(@wires()).all(wire => @tags.pairs.has(wire)) { fail Refusal.tags_missing }
+  if @blown.has(@tags) { fail Refusal.tried_before }
+  if @mistakes() == 0 { @is_lit = true } else { @blown.push(@tags) }
+}

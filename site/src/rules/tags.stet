@@ -1,0 +1,37 @@
+// The player's labels, each of which says that a cellar end and an attic end are one wire.
+import ./ends { End }
+
+// `pairs` goes from a place in the cellar to a place in the attic.
+pub type Tags { pub readonly pairs: Map<Int, Int> }
+  // No attic end is tagged with two cellar ends.
+  claim every a, top_of_a in @pairs {
+    every b, top_of_b in @pairs { a == b or top_of_a != top_of_b }
+  }
+
+pub fn Tags.new() -> Tags { Tags { pairs: Map() } }
+
+// A new tag replaces any that either of its ends had.
+pub fn Tags.tie(edit self, cellar: Int, attic: Int) {
+  claim @pairs.get(cellar) == attic
+  claim every other, top in old @pairs {
+    if other != cellar and top != attic { @pairs.get(other) == top }
+  }
+
+  @pairs.retain((_, top) => top != attic)
+  @pairs[cellar] = attic
+}
+
+pub fn Tags.untie(edit self, cellar: Int) { _ = @pairs.swap_remove(cellar) }
+
+// Returns the end on the other floor that this one is tagged with.
+pub fn Tags.partner(self, end: End) -> End? {
+  if end.floor == :cellar {
+    return End { floor: :attic, place: try @pairs.get(end.place) }
+  }
+
+  for cellar, attic in @pairs {
+    if attic == end.place { return End { floor: :cellar, place: cellar } }
+  }
+
+  none
+}
