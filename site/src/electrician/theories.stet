@@ -61,11 +61,10 @@ pub fn Theory.example(self, trips: [Trip]) -> Wiring? {
 
 fn Theory.wires(self) -> Size { @kinds.size / 2 }
 
-fn Theory.pairing(self, cellar: Int, attic: Int, kind: Int) -> Theory {
-  var kinds = @kinds
-  kinds[cellar] = kind
-  kinds[@wires() + attic] = kind
-  Theory { kinds }
+fn Theory.pairing(take self, cellar: Int, attic: Int, kind: Int) -> Theory {
+  @kinds[cellar] = kind
+  @kinds[@wires() + attic] = kind
+  self
 }
 
 fn Theory.is_break_silent(self, trips: [Trip]) -> Bool {

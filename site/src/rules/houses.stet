@@ -1,5 +1,6 @@
 // The houses on the street, from the easiest to the hardest.
 import random
+import ./job { Job }
 import ./joints { Limit }
 import ./wiring { Wiring }
 
@@ -13,13 +14,20 @@ pub table House | title: Str  | wires: Size | limit: Limit | has_break: Bool {
   manor         | "Manor"     | 15          | :unlimited   | true
 }
 
+// Each house has few enough wirings that a test can have the electrician do every one.
+pub const wirings_per_house = 200
+
+pub type Seed = Int where 0 <= it < wirings_per_house
+
 // The same seed always gives a house the same wiring.
-pub fn House.wiring(self, seed: Int) -> Wiring {
+pub fn House.wiring(self, seed: Seed) -> Wiring {
   claim result.count() == @wires and (result.broken is not none) == @has_break
 
   var rng = random.stream(seed, Int(self))
   Wiring.tangled(edit rng, @wires, @has_break)
 }
+
+pub fn House.job(self, seed: Seed) -> Job { Job(@wiring(seed), @limit) }
 
 pub fn House.next(self) -> House? { House.all.get(Int(self) + 1) }
 
