@@ -1,0 +1,7 @@
+svg { display: block; width: 100%; overflow: visible }
+.skyline, .dormer { fill: var(--wall) }
+.slope { fill: color-mix(in oklab, var(--wall) 45%, #27304f) }
+.tile { fill: none; stroke: #0004; stroke-width: 1.5 }
+.window { fill: var(--night); transition: fill 0.4s }
+.bars { stroke: var(--wall); stroke-width: 3 }
+.lit .window { fill: var(--lamp); filter: drop-shadow(0 0 12px var(--lamp)); transition-delay: 2s }

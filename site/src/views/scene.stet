@@ -1,0 +1,21 @@
+// The house, cut open from its roof to its cellar.
+import ../rules/houses { House }
+import ./roof { Roof }
+import ./rooms { Rooms }
+
+pub table wall_color(house: House) -> Literal {
+  :cottage => "#86694a"
+  :townhouse => "#8a4b42"
+  :bakery => "#9a6a6e"
+  :inn => "#4d7060"
+  :school => "#94603a"
+  :mill => "#6f7080"
+  :manor => "#69568a"
+}
+
+pub view Scene(house: House) {
+  <div class="scene" style.--wall={wall_color(house)}>
+    <Roof house={house} is_lit={false}/>
+    <Rooms house={house} is_lit={false}></Rooms>
+  </div>
+}
