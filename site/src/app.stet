@@ -1,8 +1,17 @@
+import widgets/tabs
+import ./state/game
+import ./views/job_card { JobCard }
 import ./views/scene { Scene }
+import ./views/street { Street }
 
 view Page() {
   <div class="page dark">
-    <header><h1>"Cellar " <i>"to"</i> " Attic"</h1></header>
-    <main><Scene house={:townhouse}/></main>
+    <header><h1>"Cellar " <i>"to"</i> " Attic"</h1><Street/></header>
+    <tabs.Panel id="street" class="panel">
+      <main>
+        <Scene house={game.house}/>
+        <aside><JobCard job={game.job}/></aside>
+      </main>
+    </tabs.Panel>
   </div>
 }

@@ -1,4 +1,5 @@
 // The houses on the street, from the easiest to the hardest.
+import json { Json }
 import random
 import ./job { Job }
 import ./joints { Limit }
@@ -13,6 +14,8 @@ pub table House | title: Str  | wires: Size | limit: Limit | has_break: Bool {
   mill          | "Mill"      | 15          | :clamps(1)   | true
   manor         | "Manor"     | 15          | :unlimited   | true
 }
+
+pub House is Json
 
 // Each house has few enough wirings that a test can have the electrician do every one.
 pub const wirings_per_house = 200

@@ -1,5 +1,6 @@
 // One attempt at one house. The player and the electrician both play by these moves, and since the
 // circuit is private, neither can see the wiring except through the buzzer and the main switch.
+import json { Json }
 import ./circuit { Circuit }
 import ./ends { End, Floor, places }
 import ./joints { Group, Joints, Limit }
@@ -19,6 +20,8 @@ pub type Move =
   | tag(cellar: Int, attic: Int)
   | untag(cellar: Int)
   | switch_on
+
+pub Move is Json
 
 pub type Refusal = finished | no_such_end | over_limit | tags_missing | tried_before
 

@@ -8,13 +8,13 @@ const storeys = 3
 const storey_height = height / F64(storeys)
 
 table furniture(house: House) -> List<Drawing> {
-  :cottage => [icons.cooking_pot, icons.cat, icons.rocking_chair, icons.sprout, icons.bath, icons.bed_single, icons.lamp_floor]
+  :cottage   => [icons.cooking_pot, icons.cat, icons.rocking_chair, icons.sprout, icons.bath, icons.bed_single, icons.lamp_floor]
   :townhouse => [icons.refrigerator, icons.sofa, icons.tv, icons.dog, icons.bed_double, icons.washing_machine, icons.bath]
-  :bakery => [icons.croissant, icons.cake, icons.chef_hat, icons.wheat, icons.donut, icons.coffee, icons.scale]
-  :inn => [icons.concierge_bell, icons.beer, icons.bed_double, icons.luggage, icons.bed_single, icons.guitar, icons.soup]
-  :school => [icons.backpack, icons.microscope, icons.earth, icons.library_big, icons.flask_conical, icons.palette, icons.presentation]
-  :mill => [icons.cog, icons.wheat, icons.rat, icons.weight, icons.cat, icons.ship_wheel, icons.shovel]
-  :manor => [icons.piano, icons.armchair, icons.wine, icons.swords, icons.library_big, icons.telescope, icons.ghost]
+  :bakery    => [icons.croissant, icons.cake, icons.chef_hat, icons.wheat, icons.donut, icons.coffee, icons.scale]
+  :inn       => [icons.concierge_bell, icons.beer, icons.bed_double, icons.luggage, icons.bed_single, icons.guitar, icons.soup]
+  :school    => [icons.backpack, icons.microscope, icons.earth, icons.library_big, icons.flask_conical, icons.palette, icons.presentation]
+  :mill      => [icons.cog, icons.wheat, icons.rat, icons.weight, icons.cat, icons.ship_wheel, icons.shovel]
+  :manor     => [icons.piano, icons.armchair, icons.wine, icons.swords, icons.library_big, icons.telescope, icons.ghost]
 }
 
 // `children` are drawn over the rooms, with x measured along the row of ends.
@@ -35,6 +35,7 @@ pub view Rooms(house: House, is_lit: Bool, children: view()) {
 
 view Stairs() {
   flight = "M14 0" + "v-10h11".repeat(8) + "v10L25 0z"
+
   <rect class="stairwell" x="10" width={stairs_width - 13.0} height={height}/>
   <path class="flight" d={flight} transform="translate(0 {height})"/>
   <path class="flight" d={flight} transform="translate(116 {2.0 * storey_height}) scale(-1 1)"/>
@@ -60,8 +61,12 @@ view Room(house: House, number: Int, is_lit: Bool) {
     <path class="beam" d="M-9 20h18l62 57H-71z"/>
     <circle class="bulb" cy="21" r="5"/>
     <path class="shade" d="M-1 3h2v8l11 9h-24l11-9z"/>
-    <g transform="translate(-66 37) scale(1.75)"><Thing shape={things[2 * number % things.size]}/></g>
-    <g transform="translate(26 45) scale(1.4)"><Thing shape={things[(2 * number + 1) % things.size]}/></g>
+    <g transform="translate(-66 37) scale(1.75)">
+      <Thing shape={things[2 * number % things.size]}/>
+    </g>
+    <g transform="translate(26 45) scale(1.4)">
+      <Thing shape={things[(2 * number + 1) % things.size]}/>
+    </g>
   </g>
 }
 

@@ -4,13 +4,13 @@ import ./roof { Roof }
 import ./rooms { Rooms }
 
 pub table wall_color(house: House) -> Literal {
-  :cottage => "#86694a"
+  :cottage   => "#86694a"
   :townhouse => "#8a4b42"
-  :bakery => "#9a6a6e"
-  :inn => "#4d7060"
-  :school => "#94603a"
-  :mill => "#6f7080"
-  :manor => "#69568a"
+  :bakery    => "#9a6a6e"
+  :inn       => "#4d7060"
+  :school    => "#94603a"
+  :mill      => "#6f7080"
+  :manor     => "#69568a"
 }
 
 pub view Scene(house: House) {

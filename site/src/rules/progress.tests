@@ -1,0 +1,28 @@
+expect [1, 2, 3, 4, 5].map(climbs => Score { climbs, target: 2 }.bulbs()) == [3, 3, 2, 2, 1]
+
+fn Progress.finish_in(edit self, climbs: Int) {
+  for _ in 0..climbs { @make(:climb, 2) }
+  wiring = @house.wiring(@attempt().seed)
+  for cellar, attic in wiring.attic_places { @make(:tag(cellar, attic), 2) }
+  @make(:switch_on, 2)
+}
+
+test "the best of several attempts is kept, and each has the next wiring" {
+  var progress = Progress { first_seed: wirings_per_house - 1 }
+  for climbs in [5, 3, 4] {
+    progress.finish_in(climbs)
+    progress.rewire()
+  }
+
+  expect progress.bests.get(:cottage) == Score { climbs: 3, target: 2 }
+  expect progress.attempt() == Attempt { seed: 2 }
+}
+
+test "each house keeps its own job" {
+  var progress = Progress { first_seed: 0 }
+  progress.make(:climb, 2)
+  progress.house = :inn
+  expect progress.job().climbs() == 0
+  progress.house = :cottage
+  expect progress.job().climbs() == 1 and progress.bests.size == 0
+}

@@ -1,0 +1,17 @@
+// The saved game, and the job that's in hand.
+import storage
+import ../electrician/plan { Plan }
+import ../rules/houses { House, Seed, wirings_per_house }
+import ../rules/progress { Progress }
+
+var first_seed: Seed = Random.below(wirings_per_house)
+
+live saved = storage.slot("cellar-to-attic", Progress { first_seed: @first_seed })
+
+pub live house = @saved.value.house
+pub live seed = @saved.value.attempt().seed
+pub live bests = @saved.value.bests
+pub live job = @saved.value.job()
+pub live plan = Plan(@house, @seed)
+
+pub fn visit(chosen: House) { @saved.change(it => it.house = chosen) }

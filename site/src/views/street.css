@@ -1,0 +1,14 @@
+.street { flex: 1; justify-content: safe center; gap: 0; border: 0; box-shadow: none; overflow-x: auto }
+.street :global([role="tab"]) { flex: none; height: auto; padding: 0.4rem 0.7rem }
+
+.sign { width: 1.5rem; height: 1.5rem; stroke-width: 1.5 }
+.sign.lit { color: var(--lamp) }
+.address { display: grid; gap: 3px; line-height: 1.1 }
+
+.bulbs { display: flex; gap: 4px }
+.bulbs i { width: 6px; height: 6px; border-radius: 50%; background: var(--line) }
+.bulbs .lit { background: var(--lamp); box-shadow: 0 0 6px var(--lamp) }
+
+@media (width < 74rem) {
+  .street { order: 1; flex-basis: 100% }
+}
