@@ -25,3 +25,20 @@ body {
     radial-gradient(1.5px 1.5px at 251px 119px, #fffb, transparent) 0 0 / 431px 347px,
     linear-gradient(var(--night), #1c2549);
 }
+
+/* A line across a floor has a label by the stairs, and then a cell for each end (layout.stet). */
+.line { display: grid; grid-template-columns: 11% 88%; align-items: center }
+.cells { display: grid; grid-auto-flow: column; grid-auto-columns: minmax(0, 1fr); justify-items: center }
+
+.toolbox {
+  display: grid;
+  gap: 0.6rem;
+  padding: 0.75rem;
+  border: 1px solid var(--line);
+  border-radius: 14px;
+  background: var(--panel);
+}
+
+.toolbox .readout { min-height: 2lh; margin: 0; padding-inline: 0.25rem }
+.toolbox .buttons { display: flex; gap: 0.5rem }
+.toolbox .buttons button { flex: 1 }

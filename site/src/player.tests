@@ -1,5 +1,5 @@
 // The things that a player does, for the page tests to share.
-import test_tabs { BrowserTab, css, open_blank_tab }
+import test_tabs { BrowserTab, css, open_blank_tab, wait }
 
 // Opens a house with its first wiring, so that a test can know the answer.
 pub fn open_house(house: Str) -> BrowserTab {
@@ -13,3 +13,27 @@ pub fn go_to(tab: BrowserTab, title: Str) { tab.click(css("[role=tab]", text: ti
 
 // Returns the climbs, the target and how many wires are tagged.
 pub fn figures(tab: BrowserTab) -> List<Text> { tab.texts(css(".job-card dd")) }
+
+// Presses the ends with these names, as in "1 2 3".
+pub fn press_ends(tab: BrowserTab, ends: Str) {
+  for name in ends.split(' ') { tab.click("End {name}") }
+}
+
+pub fn solder(tab: BrowserTab, bundles: [Str]) {
+  for ends in bundles {
+    press_ends(tab, ends)
+    tab.click("Solder")
+  }
+}
+
+pub fn climb(tab: BrowserTab) {
+  tab.click(if tab.is_visible("Climb up") { "Climb up" } else { "Climb down" })
+  wait(1s)
+}
+
+pub fn readout(tab: BrowserTab) -> Text { tab.texts(css(".readout")).join("|") }
+
+pub fn knots(tab: BrowserTab, floor: Str) -> List<Text> {
+  count = tab.count(css(".{floor} .knot"))
+  List.filled_by(count, i => tab.name_of(css(".{floor} .knot:nth-of-type({i + 1})")))
+}

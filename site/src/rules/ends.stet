@@ -18,6 +18,13 @@ pub fn End.name(self) -> Text {
   }
 }
 
+// Returns the names of some ends as a list in a sentence, such as "A, C and F".
+pub fn names(floor: Floor, group: [Int]) -> Text {
+  var words = group.map(place => End { floor, place }.name())
+  last = words.pop() else return ""
+  if words.is_empty() { last } else { "{words.join(", ")} and {last}" }
+}
+
 // Returns the places in a row of `count` ends.
 pub fn places(count: Size) -> List<Int> {
   claim result.size == count
@@ -28,3 +35,4 @@ pub fn places(count: Size) -> List<Int> {
 
 expect End { floor: :cellar, place: 14 }.name() == "15"
 expect End { floor: :attic, place: 14 }.name() == "O"
+expect names(:attic, [0, 2, 5]) == "A, C and F" and names(:cellar, [0]) == "1"

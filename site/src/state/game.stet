@@ -2,6 +2,7 @@
 import storage
 import ../electrician/plan { Plan }
 import ../rules/houses { House, Seed, wirings_per_house }
+import ../rules/job { Move }
 import ../rules/progress { Progress }
 
 var first_seed: Seed = Random.below(wirings_per_house)
@@ -15,3 +16,8 @@ pub live job = @saved.value.job()
 pub live plan = Plan(@house, @seed)
 
 pub fn visit(chosen: House) { @saved.change(it => it.house = chosen) }
+
+pub fn make(move: Move) {
+  target = @plan.target
+  @saved.change(it => it.make(move, target))
+}

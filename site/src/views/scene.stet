@@ -1,7 +1,10 @@
 // The house, cut open from its roof to its cellar.
 import ../rules/houses { House }
+import ../rules/job { Job }
+import ./floor { FloorPlan }
 import ./roof { Roof }
 import ./rooms { Rooms }
+import ./tinkerer { Tinkerer }
 
 pub table wall_color(house: House) -> Literal {
   :cottage   => "#86694a"
@@ -13,9 +16,12 @@ pub table wall_color(house: House) -> Literal {
   :manor     => "#69568a"
 }
 
-pub view Scene(house: House) {
+pub view Scene(house: House, job: Job) {
   <div class="scene" style.--wall={wall_color(house)}>
     <Roof house={house} is_lit={false}/>
+    <FloorPlan job={job} floor={:attic}/>
     <Rooms house={house} is_lit={false}></Rooms>
+    <div class="ground"><FloorPlan job={job} floor={:cellar}/></div>
+    <Tinkerer floor={job.floor()}/>
   </div>
 }

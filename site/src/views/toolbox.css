@@ -1,0 +1,1 @@
+.readout.refused { color: #ff9182 }
