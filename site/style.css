@@ -42,3 +42,7 @@ body {
 .toolbox .readout { min-height: 2lh; margin: 0; padding-inline: 0.25rem }
 .toolbox .buttons { display: flex; gap: 0.5rem }
 .toolbox .buttons button { flex: 1 }
+.toolbox .buttons:not(.segmented) button:not(.primary) { background: var(--line) }
+.toolbox .buttons button:enabled:hover { filter: brightness(1.15) }
+.toolbox .segmented { width: auto; gap: 0; background: var(--night) }
+.toolbox .segmented [aria-pressed="true"] { background: var(--paper); color: var(--ink) }

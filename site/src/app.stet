@@ -1,5 +1,7 @@
+import icons { Icon }
 import widgets/tabs
 import ./state/game
+import ./state/sound
 import ./views/job_card { JobCard }
 import ./views/scene { Scene }
 import ./views/street { Street }
@@ -7,7 +9,7 @@ import ./views/toolbox { Toolbox }
 
 view Page() {
   <div class="page dark">
-    <header><h1>"Cellar " <i>"to"</i> " Attic"</h1><Street/></header>
+    <header><h1>"Cellar " <i>"to"</i> " Attic"</h1><Street/><SoundButton/></header>
     <tabs.Panel id="street" class="panel">
       <main>
         <Scene house={game.house} job={game.job}/>
@@ -15,4 +17,14 @@ view Page() {
       </main>
     </tabs.Panel>
   </div>
+}
+
+view SoundButton() {
+  <button
+    class="icon ghost end"
+    aria-label={if sound.is_muted { "Turn sound on" } else { "Turn sound off" }}
+    on.click={sound.toggle()}
+  >
+    <Icon name={if sound.is_muted { icons.volume_x } else { icons.volume_2 }}/>
+  </button>
 }

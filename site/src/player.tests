@@ -5,6 +5,9 @@ import test_tabs { BrowserTab, css, open_blank_tab, wait }
 pub fn open_house(house: Str) -> BrowserTab {
   tab = open_blank_tab()
   tab.store(:local, "cellar-to-attic", "\{\"first_seed\":0,\"house\":\"{house}\"}")
+
+  // The simulated browser has no audio, and tests are far quicker there than in Chromium.
+  tab.store(:local, "cellar-to-attic-muted", "true")
   tab.visit("/")
   tab
 }
@@ -36,4 +39,9 @@ pub fn readout(tab: BrowserTab) -> Text { tab.texts(css(".readout")).join("|") }
 pub fn knots(tab: BrowserTab, floor: Str) -> List<Text> {
   count = tab.count(css(".{floor} .knot"))
   List.filled_by(count, i => tab.name_of(css(".{floor} .knot:nth-of-type({i + 1})")))
+}
+
+// Returns one trip's marks on one floor, from left to right, as in "1 2 2 ? ? ?".
+pub fn marks(tab: BrowserTab, floor: Str, trip: Int) -> Text {
+  tab.texts(css(".{floor} .trip-{trip} .mark")).join(" ")
 }

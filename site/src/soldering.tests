@@ -50,9 +50,8 @@ test "a climb waits for a half-made bundle, counts once, and leaves the cellar o
   tab = open_house("cottage")
   solder(tab, ["1 2"])
   press_ends(tab, "3 4")
-  expect tab.is_disabled("End A") and tab.is_disabled("Climb up")
+  expect tab.is_disabled("End A") and not tab.is_visible("Climb up")
   tab.click("Let go")
-  press_ends(tab, "3")
   tab.double_click("Climb up")
   wait(1s)
   expect figures(tab) == ["1", "2", "0/6"]

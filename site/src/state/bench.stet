@@ -1,34 +1,69 @@
 // What the player has in hand. None of this is saved.
 import ../rules/ends { End, places }
 import ../rules/job { Move, Refusal }
+import ./buzzer
 import ./game
+import ./sound
 
 const time_on_stairs = 900ms
+
+pub type Tool = iron | buzzer
+
+pub var tool = Tool.iron
 
 // These ends have been picked, but nothing has been done with them yet.
 pub var picked: List<End> = []
 pub var refusal: Refusal? = none
 
-// Leaving a bundle unsoldered would waste a climb.
-pub live can_climb = @picked.size < 2
+// The pointer or the focus is on this end, so its companions are picked out.
+pub var pointed_at: End? = none
 
 live floor = game.job.floor()
+live joints = game.job.joints(@floor)
 
 // This also runs when another tab moves the player.
 task arrive {
   restart on game.house, game.seed, @floor
 
+  take_up(if game.job.trips.is_empty() { :iron } else { :buzzer })
+}
+
+// A reading is out of date once the joints change, whichever tab changed them.
+task unclip {
+  restart on @joints
+
+  buzzer.put_away()
+}
+
+pub fn take_up(chosen: Tool) {
+  @tool = chosen
   let_go()
 }
+
+pub fn point_at(end: End?) { @pointed_at = end }
 
 pub fn let_go() {
   @picked = []
   @refusal = none
+  buzzer.put_away()
 }
 
 pub fn can_reach(end: End) -> Bool { end.floor == @floor }
 
 pub fn touch(end: End) {
+  match @tool {
+    :iron => pick(end)
+    :buzzer => buzz(end)
+  }
+}
+
+// The reading is noted before the probe sets off, so nothing is lost if it's interrupted.
+fn buzz(end: End) {
+  make(:buzz(end.place))
+  buzzer.sweep(game.job, end.place)
+}
+
+fn pick(end: End) {
   @refusal = none
   if @picked.has(end) { @picked.retain(other => other != end) } else { @picked.push(end) }
 }
@@ -48,8 +83,8 @@ pub fn snip() {
 pub action climb() {
   skip if running
 
-  if not @can_climb { return }
   make(:climb)
+  sound.footsteps()
   await sleep(time_on_stairs)
 }
 

@@ -11,7 +11,8 @@ pub view Bundles(job: Job, floor: Floor, is_in_reach: Bool) {
     bench.picked.filter(end => is_in_reach and end.floor == floor).map(end => end.place).sorted()
 
   // The picked ends are drawn as they would be if soldered, which makes theirs the last bundle.
-  drawn = job.joints(floor).soldered(if picked.size >= 2 { picked } else { [] }, job.wires()).bundles
+  drawn =
+    job.joints(floor).soldered(if picked.size >= 2 { picked } else { [] }, job.wires()).bundles
   bundles = drawn[..drawn.size - Int(picked.size >= 2)]
   knots = layout.knots(drawn, job.wires())
 

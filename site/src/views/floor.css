@@ -52,3 +52,31 @@ h3 {
 .wire-end:enabled:hover { background: white }
 .wire-end:disabled { background: #4b4856; color: #e0dce6; opacity: 1 }
 .wire-end:enabled[aria-pressed="true"] { background: var(--lamp); box-shadow: 0 0 14px var(--lamp) }
+
+.floor .cells .wire-end:is(.clipped, .buzzing) { background: var(--buzz); color: var(--ink); box-shadow: 0 0 16px var(--buzz) }
+.wire-end.buzzing { animation: rattle 0.08s 4 }
+
+/* The buzzer's leads are a red clip and a white probe, which point at the end that they're on. */
+.wire-end:is(.clipped, .probed)::after {
+  content: "";
+  position: absolute;
+  left: calc(50% - 7px);
+  width: 14px;
+  height: 24px;
+  background: white;
+  clip-path: polygon(50% 0, 85% 55%, 85% 100%, 15% 100%, 15% 55%);
+  pointer-events: none;
+}
+
+.wire-end.clipped::after { background: #ff5a4d; clip-path: polygon(15% 0, 50% 45%, 85% 0, 100% 55%, 80% 100%, 20% 100%, 0 55%) }
+.cellar .wire-end::after { top: 100% }
+.attic .wire-end::after { bottom: 100%; scale: 1 -1 }
+
+@keyframes rattle {
+  25% { rotate: -7deg }
+  75% { rotate: 7deg }
+}
+
+@media (prefers-reduced-motion) {
+  .wire-end.buzzing { animation: none }
+}

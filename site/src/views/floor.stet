@@ -2,7 +2,9 @@
 import ../rules/ends { End, Floor }
 import ../rules/job { Job }
 import ../state/bench
+import ../state/buzzer
 import ./bundles { Bundles }
+import ./marks { Marks }
 
 pub view FloorPlan(job: Job, floor: Floor) {
   is_here = job.floor() == floor
@@ -17,16 +19,24 @@ pub view FloorPlan(job: Job, floor: Floor) {
         for place in 0..job.wires() { <EndButton end={End { floor, place }}/> }
       </div>
     </div>
+    <Marks job={job} floor={floor}/>
   </section>
 }
 
 view EndButton(end: End) {
   <button
     class="wire-end plain"
+    class.clipped={buzzer.is_clipped(end)}
+    class.probed={buzzer.is_probed(end)}
+    class.buzzing={buzzer.has_buzzed(end)}
     aria-label="End {end.name()}"
     aria-pressed={bench.picked.has(end)}
     disabled={not bench.can_reach(end)}
     on.click={bench.touch(end)}
+    on.pointerenter={bench.point_at(end)}
+    on.pointerleave={bench.point_at(none)}
+    on.focus={bench.point_at(end)}
+    on.blur={bench.point_at(none)}
   >
     {end.name()}
   </button>

@@ -1,0 +1,93 @@
+// The cottage's wires are 1–E, 2–C, 3–B, 4–A, 5–F and 6–D.
+import test_tabs { css, open_tab, wait }
+import ./player { climb, go_to, marks, open_house, press_ends, readout, solder }
+
+with test_tabs
+
+test "the buzzer finds the cellar's bundles in the attic, and marks their sizes" {
+  tab = open_house("cottage")
+  solder(tab, ["2 3", "4 5 6"])
+  climb(tab)
+  expect marks(tab, "cellar", 1) == "1 2 2 3 3 3" and marks(tab, "attic", 1) == "? ? ? ? ? ?"
+
+  press_ends(tab, "D")
+  wait(1s)
+  expect readout(tab) == "Bzzz! D is connected to A and F."
+  expect tab.texts(css(".clipped")) == ["D"] and tab.texts(css(".buzzing")) == ["A", "F"]
+
+  press_ends(tab, "E")
+  wait(1s)
+  expect readout(tab) == "Silence. Nothing here is connected to E."
+  expect tab.count(css(".buzzing")) == 0 and marks(tab, "attic", 1) == "3 ? ? 3 1 3"
+}
+
+test "the buzzer sounds through both floors' joints, and that's only noted once they're snipped" {
+  tab = open_house("cottage")
+  solder(tab, ["2 3"])
+  climb(tab)
+  tab.click("Iron")
+  solder(tab, ["E C", "B D"])
+  climb(tab)
+
+  press_ends(tab, "1")
+  expect readout(tab).starts_with("Bzzz! 1 is connected to 2, 3 and 6. That isn't noted")
+  expect marks(tab, "cellar", 2) == "? ? ? ? ? ?"
+
+  tab.click("Snip all")
+  press_ends(tab, "1")
+  expect readout(tab) == "Bzzz! 1 is connected to 2."
+  expect marks(tab, "cellar", 2) == "2 2 ? ? ? ?" and marks(tab, "attic", 2) == "1 2 2 2 2 1"
+}
+
+test "the mill's broken wire, 3–L, is missing from its bundle" {
+  tab = open_house("mill")
+  solder(tab, ["1 2 3 4"])
+  climb(tab)
+  press_ends(tab, "I")
+  expect readout(tab) == "Bzzz! I is connected to J and N."
+  press_ends(tab, "L")
+  expect readout(tab) == "Silence. Nothing here is connected to L."
+}
+
+test "a sweep that's interrupted is still noted, and doesn't follow the player to another house" {
+  tab = open_house("cottage")
+  solder(tab, ["2 3", "4 5 6"])
+  climb(tab)
+  press_ends(tab, "A B")
+  go_to(tab, "Inn")
+  expect tab.count(css(".clipped, .probed, .buzzing")) == 0
+  go_to(tab, "Cottage")
+  expect marks(tab, "attic", 1) == "3 2 2 3 ? 3"
+}
+
+test "the buzzing stops when another tab snips the joint" {
+  tab = open_house("cottage")
+  solder(tab, ["2 3"])
+  tab.click("Buzzer")
+  press_ends(tab, "2")
+  wait(1s)
+  expect tab.texts(css(".buzzing")) == ["3"]
+  open_tab("/").click("Snip all")
+  expect tab.count(css(".buzzing")) == 0
+}
+
+test "pointing at an end picks out its own bundle from others of the same size" {
+  tab = open_house("inn")
+  solder(tab, ["1 3", "2 4"])
+  climb(tab)
+  tab.hover(css(".cellar .mark:nth-child(4)"))
+  expect tab.count(css(".companion")) == 2
+    and tab.count(css(".cellar .companion:nth-child(2)")) == 1
+}
+
+test "the sound can be turned on, which is remembered, and the buzzer works with it" {
+  set_time_limit(120s)
+  tab = open_house("cottage")
+  tab.click("Turn sound on")
+  tab.reload()
+  solder(tab, ["2 3"])
+  climb(tab)
+  press_ends(tab, "B")
+  wait(1s)
+  expect tab.is_visible("Turn sound off") and tab.texts(css(".buzzing")) == ["C"]
+}

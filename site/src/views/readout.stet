@@ -1,0 +1,46 @@
+// The line that says how to use the tool in hand, or what it has just done.
+import ../rules/ends { names }
+import ../rules/job { Job, Refusal }
+import ../rules/joints { Limit }
+import ../state/bench
+import ../state/buzzer { Reading }
+import ../state/game
+
+pub view Readout() {
+  <p class="readout" class.danger={bench.refusal is not none} role="status">{latest(game.job)}</p>
+}
+
+fn latest(job: Job) -> Text {
+  if bench.refusal is some(refusal) { return explain(refusal, job.limit) }
+  if buzzer.reading is some(reading) { return describe(reading, job) }
+  match bench.tool {
+    :iron if bench.picked.size >= 2 =>
+      "Pick more ends, or solder these {bench.picked.size} together."
+    :iron => "Pick two or more ends in the {job.floor().name}, then solder them into a bundle."
+    :buzzer => "Pick an end in the {job.floor().name}. The buzzer tries it against all the others."
+  }
+}
+
+fn describe(reading: Reading, job: Job) -> Text {
+  clip = reading.clip
+  others = reading.buzzing.filter(place => place != clip.place)
+  if others.is_empty() {
+    return "Silence. Nothing here is connected to {clip.name()}."
+  }
+
+  heard = "Bzzz! {clip.name()} is connected to {names(clip.floor, others)}."
+  if reading.buzzing.any(place => job.joints(clip.floor).holds(place)) {
+    "{heard} That isn't noted, since some are soldered right here. Snip them first."
+  } else {
+    heard
+  }
+}
+
+table explain(refusal: Refusal, limit: Limit) -> Str {
+  :over_limit   | :pairs_only => "This iron can only join two ends."
+  :over_limit   | _           => "There's no clamp left on this floor. Snip a bundle, or add to one."
+  :tags_missing | _           => "Tag every wire first."
+  :tried_before | _           => "These tags have already blown a fuse."
+  :no_such_end  | _           => "This house has no such end."
+  :finished     | _           => "This house is already lit."
+}

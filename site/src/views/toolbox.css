@@ -1,1 +1,0 @@
-.readout.refused { color: #ff9182 }
