@@ -6,6 +6,7 @@ import ./views/job_card { JobCard }
 import ./views/scene { Scene }
 import ./views/street { Street }
 import ./views/toolbox { Toolbox }
+import ./views/verdict { Verdict }
 
 view Page() {
   <div class="page dark">
@@ -13,7 +14,10 @@ view Page() {
     <tabs.Panel id="street" class="panel">
       <main>
         <Scene house={game.house} job={game.job}/>
-        <aside><JobCard job={game.job}/><Toolbox/></aside>
+        <aside>
+          <JobCard job={game.job}/>
+          if game.job.is_lit { <Verdict job={game.job}/> } else { <Toolbox/> }
+        </aside>
       </main>
     </tabs.Panel>
   </div>

@@ -45,3 +45,15 @@ pub fn knots(tab: BrowserTab, floor: Str) -> List<Text> {
 pub fn marks(tab: BrowserTab, floor: Str, trip: Int) -> Text {
   tab.texts(css(".{floor} .trip-{trip} .mark")).join(" ")
 }
+
+// Returns the tags on one floor, from left to right, as in "E C · · · ·".
+pub fn tags(tab: BrowserTab, floor: Str) -> Text { tab.texts(css(".{floor} .tag")).join(" ") }
+
+// These are the cottage's wires, with each cellar end before its attic end.
+pub const cottage_wires = "1 E 2 C 3 B 4 A 5 F 6 D"
+
+pub fn light_cottage(tab: BrowserTab) {
+  tab.click("Tags")
+  press_ends(tab, cottage_wires)
+  tab.click("Switch on")
+}

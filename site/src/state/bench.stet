@@ -7,7 +7,7 @@ import ./sound
 
 const time_on_stairs = 900ms
 
-pub type Tool = iron | buzzer
+pub type Tool = iron | buzzer | tags
 
 pub var tool = Tool.iron
 
@@ -48,12 +48,16 @@ pub fn let_go() {
   buzzer.put_away()
 }
 
-pub fn can_reach(end: End) -> Bool { end.floor == @floor }
+// A tag is only a note of what the player believes, so it can be written from either floor.
+pub fn can_reach(end: End) -> Bool {
+  not game.job.is_lit and (end.floor == @floor or @tool == :tags)
+}
 
 pub fn touch(end: End) {
   match @tool {
     :iron => pick(end)
     :buzzer => buzz(end)
+    :tags => tag(end)
   }
 }
 
@@ -66,6 +70,27 @@ fn buzz(end: End) {
 fn pick(end: End) {
   @refusal = none
   if @picked.has(end) { @picked.retain(other => other != end) } else { @picked.push(end) }
+}
+
+// The first end is held until one is picked on the other floor.
+fn tag(end: End) {
+  if @picked is [first] and first.floor != end.floor {
+    (cellar, attic) = if end.floor == :attic { (first, end) } else { (end, first) }
+    make(:tag(cellar.place, attic.place))
+  } else {
+    @picked.retain(other => other == end)
+    pick(end)
+  }
+}
+
+pub fn untag(end: End) {
+  partner = game.job.tags.partner(end) else return
+  make(:untag(if end.floor == :cellar { end.place } else { partner.place }))
+}
+
+pub fn switch_on() {
+  make(:switch_on)
+  if game.job.is_lit { sound.fanfare() } else if @refusal is none { sound.blown_fuse() }
 }
 
 pub fn solder() {

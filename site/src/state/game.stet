@@ -21,3 +21,5 @@ pub fn make(move: Move) {
   target = @plan.target
   @saved.change(it => it.make(move, target))
 }
+
+pub fn rewire() { @saved.change(it => it.rewire()) }

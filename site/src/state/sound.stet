@@ -18,6 +18,14 @@ pub fn footsteps() {
   }
 }
 
+pub fn blown_fuse() { play(55.0, 0.5, is_harsh: true) }
+
+pub fn fanfare() {
+  for note, frequency in [261.6, 329.6, 392.0, 523.3, 659.3, 784.0, 1046.5] {
+    play(frequency, 0.6, delay: 0.4 + 0.22 * F64(note))
+  }
+}
+
 // The times are in seconds.
 fn play(frequency: F64, length: F64, delay: F64 = 0.0, is_harsh: Bool = false) {
   if @is_muted { return }

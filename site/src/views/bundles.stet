@@ -7,8 +7,9 @@ import ./colors
 import ./layout { Point, row_width, slack }
 
 pub view Bundles(job: Job, floor: Floor, is_in_reach: Bool) {
+  is_soldering = is_in_reach and bench.tool == :iron
   picked =
-    bench.picked.filter(end => is_in_reach and end.floor == floor).map(end => end.place).sorted()
+    bench.picked.filter(end => is_soldering and end.floor == floor).map(end => end.place).sorted()
 
   // The picked ends are drawn as they would be if soldered, which makes theirs the last bundle.
   drawn =

@@ -72,6 +72,19 @@ h3 {
 .cellar .wire-end::after { top: 100% }
 .attic .wire-end::after { bottom: 100%; scale: 1 -1 }
 
+.caption { margin-left: 1cqw; font-size: max(1.45cqw, 10px); text-align: center; color: #cfc8c0 }
+
+.tag {
+  width: min(100% - 3px, 1.9rem);
+  background: var(--paper);
+  clip-path: polygon(25% 0, 75% 0, 100% 30%, 100% 100%, 0 100%, 0 30%);
+  color: #8c2f1b;
+  font: italic 700 14px / 21px var(--font-heading);
+  text-align: center;
+}
+
+.tag.blank { background: #ffffff14; color: #aaa }
+
 @keyframes rattle {
   25% { rotate: -7deg }
   75% { rotate: 7deg }

@@ -9,9 +9,13 @@ import ./marks { Marks }
 pub view FloorPlan(job: Job, floor: Floor) {
   is_here = job.floor() == floor
 
-  <section class="floor {floor.name}" class.here={is_here} aria-label="The {floor.name}">
+  <section
+    class="floor {floor.name}"
+    class.here={is_here or job.is_lit}
+    aria-label="The {floor.name}"
+  >
     <div class="line slack">
-      <span></span><Bundles job={job} floor={floor} is_in_reach={is_here}/>
+      <span></span><Bundles job={job} floor={floor} is_in_reach={is_here and not job.is_lit}/>
     </div>
     <div class="line">
       <h3>{floor.name}</h3>
@@ -20,6 +24,12 @@ pub view FloorPlan(job: Job, floor: Floor) {
       </div>
     </div>
     <Marks job={job} floor={floor}/>
+    <div class="line">
+      <span class="caption">"Tags"</span>
+      <div class="cells">
+        for place in 0..job.wires() { <Tag job={job} end={End { floor, place }}/> }
+      </div>
+    </div>
   </section>
 }
 
@@ -30,6 +40,7 @@ view EndButton(end: End) {
     class.probed={buzzer.is_probed(end)}
     class.buzzing={buzzer.has_buzzed(end)}
     aria-label="End {end.name()}"
+    aria-describedby="tag-{end.floor.name}-{end.place}"
     aria-pressed={bench.picked.has(end)}
     disabled={not bench.can_reach(end)}
     on.click={bench.touch(end)}
@@ -40,4 +51,12 @@ view EndButton(end: End) {
   >
     {end.name()}
   </button>
+}
+
+view Tag(job: Job, end: End) {
+  partner = job.tags.partner(end)
+
+  <span id="tag-{end.floor.name}-{end.place}" class="tag" class.blank={partner is none}>
+    {partner?.name() else "·"}
+  </span>
 }

@@ -8,7 +8,7 @@ pub const row_width = 880.0
 
 // This is the room that the ends have to bend in.
 pub const slack = 100.0
-const knot_spacing = 58.0
+const knot_spacing = 105.0
 
 pub data Point { x: F64, y: F64 }
 
@@ -28,7 +28,7 @@ pub fn knots(bundles: [Group], count: Size) -> List<Point> {
 
   var least = 0.0
   for rank, index in places(points.size).sorted_by(i => points[i].x) {
-    most = row_width - knot_spacing * F64(points.size - rank)
+    most = row_width - knot_spacing * (F64(points.size - rank) - 0.5)
     points[index].x = min(max(points[index].x, least), most)
     least = points[index].x + knot_spacing
   }
@@ -37,5 +37,5 @@ pub fn knots(bundles: [Group], count: Size) -> List<Point> {
 }
 
 expect knots([[0, 1], [2, 3]], 4).map(knot => knot.x) == [220.0, 660.0]
-expect knots([[0, 3], [1, 2]], 4).map(knot => knot.x) == [440.0, 498.0]
+expect knots([[0, 3], [1, 2]], 4).map(knot => knot.x) == [440.0, 545.0]
 expect end_x(0, 4) == 110.0 and end_x(3, 4) == 770.0

@@ -1,6 +1,6 @@
 // The line that says how to use the tool in hand, or what it has just done.
 import ../rules/ends { names }
-import ../rules/job { Job, Refusal }
+import ../rules/job { Job, Refusal, climbs_per_fuse }
 import ../rules/joints { Limit }
 import ../state/bench
 import ../state/buzzer { Reading }
@@ -18,7 +18,24 @@ fn latest(job: Job) -> Text {
       "Pick more ends, or solder these {bench.picked.size} together."
     :iron => "Pick two or more ends in the {job.floor().name}, then solder them into a bundle."
     :buzzer => "Pick an end in the {job.floor().name}. The buzzer tries it against all the others."
+    :tags => tagging(job)
   }
+}
+
+fn tagging(job: Job) -> Text {
+  if bench.picked is [end] {
+    return "Which end in the {end.floor.other().name} is the same wire as {end.name()}?"
+  }
+
+  if job.known_mistakes() is some(count) {
+    return "Bang! {count} tags are wrong. Fetching a new fuse took {climbs_per_fuse} climbs."
+  }
+
+  if job.tags.pairs.size == job.wires() {
+    return "All tagged. If any is wrong, switching on blows a fuse, which costs {climbs_per_fuse} climbs."
+  }
+
+  "Pick an end on each floor to tag them as one wire. That takes no climbing."
 }
 
 fn describe(reading: Reading, job: Job) -> Text {

@@ -7,3 +7,17 @@
   border-radius: 0 0 2cqw 2cqw;
   background: linear-gradient(#3c6a48 0.9cqw, #2e231f 0);
 }
+
+/* A lit house glows against the sky. */
+.scene::before { content: ""; position: absolute; z-index: -1; inset: 8cqw 0 35%; transition: box-shadow 0.4s }
+.scene.lit::before { box-shadow: 0 0 9cqw 3cqw #ffb84d66; transition-duration: 2.5s }
+
+@media not (prefers-reduced-motion) {
+  .scene.blown { animation: bang 0.45s }
+}
+
+@keyframes bang {
+  from { filter: brightness(2) }
+  20%, 60% { translate: -6px 0 }
+  40%, 80% { translate: 6px 0 }
+}

@@ -4,6 +4,7 @@ import ../rules/job { Job }
 import ./floor { FloorPlan }
 import ./roof { Roof }
 import ./rooms { Rooms }
+import ./threads { Threads }
 import ./tinkerer { Tinkerer }
 
 pub table wall_color(house: House) -> Literal {
@@ -17,10 +18,15 @@ pub table wall_color(house: House) -> Literal {
 }
 
 pub view Scene(house: House, job: Job) {
-  <div class="scene" style.--wall={wall_color(house)}>
-    <Roof house={house} is_lit={false}/>
+  <div
+    class="scene"
+    class.lit={job.is_lit}
+    class.blown={job.known_mistakes() is not none}
+    style.--wall={wall_color(house)}
+  >
+    <Roof house={house} is_lit={job.is_lit}/>
     <FloorPlan job={job} floor={:attic}/>
-    <Rooms house={house} is_lit={false}></Rooms>
+    <Rooms house={house} is_lit={job.is_lit}><Threads job={job}/></Rooms>
     <div class="ground"><FloorPlan job={job} floor={:cellar}/></div>
     <Tinkerer floor={job.floor()}/>
   </div>

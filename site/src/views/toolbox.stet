@@ -9,10 +9,13 @@ pub view Toolbox() {
     <div class="segmented buttons" role="group" aria-label="Tools">
       <ToolButton tool={:iron} icon={icons.flame} label="Iron"/>
       <ToolButton tool={:buzzer} icon={icons.bell_ring} label="Buzzer"/>
+      <ToolButton tool={:tags} icon={icons.tag} label="Tags"/>
     </div>
     <Readout/>
     <div class="buttons">
-      if bench.tool == :iron and not bench.picked.is_empty() {
+      if bench.tool == :tags {
+        <TagButtons/>
+      } else if not bench.picked.is_empty() {
         <PickedButtons/>
       } else {
         <FloorButtons/>
@@ -49,5 +52,20 @@ view FloorButtons() {
   <button on.click={bench.climb()}>
     <Icon name={if floor == :cellar { icons.arrow_up } else { icons.arrow_down }}/>
     if floor == :cellar { "Climb up" } else { "Climb down" }
+  </button>
+}
+
+view TagButtons() {
+  job = game.job
+
+  if bench.picked is [end] and job.tags.partner(end) is not none {
+    <button on.click={bench.untag(end)}><Icon name={icons.eraser}/>"Remove tag"</button>
+  }
+  <button
+    class="primary"
+    disabled={job.tags.pairs.size < job.wires() or job.known_mistakes() is not none}
+    on.click={bench.switch_on()}
+  >
+    <Icon name={icons.zap}/>"Switch on"
   </button>
 }
