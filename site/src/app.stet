@@ -3,6 +3,7 @@ import widgets/tabs
 import ./state/game
 import ./state/sound
 import ./views/job_card { JobCard }
+import ./views/notebook { Notebook }
 import ./views/scene { Scene }
 import ./views/street { Street }
 import ./views/toolbox { Toolbox }
@@ -17,6 +18,7 @@ view Page() {
         <aside>
           <JobCard job={game.job}/>
           if game.job.is_lit { <Verdict job={game.job}/> } else { <Toolbox/> }
+          <Notebook job={game.job}/>
         </aside>
       </main>
     </tabs.Panel>

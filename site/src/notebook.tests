@@ -1,0 +1,26 @@
+import test_tabs { css }
+import ./player { climb, marks, open_house, press_ends, solder }
+
+with test_tabs
+
+// The inn's first wires are 1–N, 2–O, 3–B, 4–I and 5–C.
+test "the notebook keeps bundles of one size apart, and shows the tags on their ends" {
+  tab = open_house("inn")
+  solder(tab, ["2 3", "4 5", "6 7", "8 9", "10 11", "12 13", "14 15"])
+  expect tab.count(css(".notebook li")) == 0
+  climb(tab)
+  press_ends(tab, "I O N")
+  expect tab.texts(css(".notebook li")).join("|")
+    == "1|2 3|4 5|6 7|8 9|10 11|12 13|14 15|N|B O|C I|10 not noted"
+
+  tab.click("Tags")
+  press_ends(tab, "1 N")
+  expect tab.texts(css(".notebook .name:has(sup)")) == ["1N", "N1"]
+}
+
+test "after many trips, the oldest marks are only in the notebook" {
+  tab = open_house("cottage")
+  for _ in 0..6 { climb(tab) }
+  expect marks(tab, "cellar", 1) == "" and marks(tab, "attic", 2) == "1 1 1 1 1 1"
+  expect tab.count(css(".notebook .entry")) == 6
+}
