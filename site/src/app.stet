@@ -2,6 +2,7 @@ import icons { Icon }
 import widgets/tabs
 import ./state/game
 import ./state/sound
+import ./views/advice { Advice }
 import ./views/job_card { JobCard }
 import ./views/notebook { Notebook }
 import ./views/scene { Scene }
@@ -16,7 +17,11 @@ view Page() {
       <main>
         <Scene house={game.house} job={game.job}/>
         <aside>
-          <JobCard job={game.job}/>
+          <JobCard job={game.job}>
+            if not game.job.is_lit {
+              <Advice key={game.house} house={game.house} job={game.job}/>
+            }
+          </JobCard>
           if game.job.is_lit { <Verdict job={game.job}/> } else { <Toolbox/> }
           <Notebook job={game.job}/>
         </aside>

@@ -10,6 +10,11 @@ pub fn Trip.groups_on(self, floor: Floor) -> [Group] {
   if floor == @from { @soldered } else { @heard }
 }
 
+// Returns how many ends the buzzer has yet to place in a group.
+pub fn Trip.unheard(self) -> Int {
+  @soldered.sum(group => group.size) - @heard.sum(group => group.size)
+}
+
 pub fn Trip.group_of(self, end: End) -> Group? {
   @groups_on(end.floor).first_where(group => group.has(end.place))
 }

@@ -1,9 +1,9 @@
 // The job's description, and how it's going.
 import ../rules/job { Job }
 import ../state/game
-import ./stories
+import ../words/stories
 
-pub view JobCard(job: Job) {
+pub view JobCard(job: Job, children: view()) {
   <section class="job-card">
     <h2>"The {game.house.title}"</h2>
     <p>{stories.brief(game.house)}</p>
@@ -14,5 +14,6 @@ pub view JobCard(job: Job) {
       <div><dt>"Target"</dt><dd>{game.plan.target}</dd></div>
       <div><dt>"Tagged"</dt><dd>"{job.tags.pairs.size}/{job.wires()}"</dd></div>
     </dl>
+    children()
   </section>
 }

@@ -24,7 +24,6 @@ pub view Notebook(job: Job) {
 // Both floors' groups go in order of size, so that those which might match are easy to find.
 view Groups(job: Job, trip: Trip, floor: Floor, label: Str) {
   groups = trip.groups_on(floor).sorted_by(group => (group.size, group[0]))
-  untested = job.wires() - groups.sum(group => group.size)
 
   <span class="verb">{label}</span>
   <ul>
@@ -33,7 +32,9 @@ view Groups(job: Job, trip: Trip, floor: Floor, label: Str) {
         for place in group { <Name job={job} end={End { floor, place }}/>" " }
       </li>
     }
-    if untested > 0 { <li class="untested">"{untested} not noted"</li> }
+    if floor != trip.from and trip.unheard() > 0 {
+      <li class="unheard">"{trip.unheard()} not noted"</li>
+    }
   </ul>
 }
 

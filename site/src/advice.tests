@@ -1,0 +1,53 @@
+import test_tabs { BrowserTab, css }
+import ./player { climb, go_to, light_cottage, marks, open_house, press_ends, solder }
+
+with test_tabs
+
+fn advice(tab: BrowserTab) -> Text { tab.texts(css(".advice p")).join("|") }
+
+test "doing as the coach says lights the cottage in two climbs" {
+  tab = open_house("cottage")
+  expect advice(tab).contains("Solder 2 and 3 together, and then 4, 5 and 6.")
+  solder(tab, ["2 3", "4 5 6"])
+  expect advice(tab).ends_with("Climb up.")
+  climb(tab)
+  expect advice(tab).starts_with("Buzz each end")
+  press_ends(tab, "A B E")
+  expect advice(tab).ends_with("solder A, B and E together, and then C and D.")
+  tab.click("Iron")
+  solder(tab, ["A B E", "C D"])
+  expect advice(tab).ends_with("Take the stairs to the cellar.")
+  climb(tab)
+  expect advice(tab).contains("Snip them all")
+  tab.click("Snip all")
+  press_ends(tab, "1 2 5")
+  expect advice(tab).contains("Take the tags")
+
+  expect [marks(tab, "attic", 1), marks(tab, "attic", 2)] == ["3 2 2 3 1 3", "3 3 2 2 3 1"]
+  expect [marks(tab, "cellar", 1), marks(tab, "cellar", 2)] == ["1 2 2 3 3 3", "3 2 3 3 1 2"]
+  light_cottage(tab)
+  expect tab.is_visible("Lit in 2 climbs!") and advice(tab) == ""
+}
+
+test "the coach doesn't say to tag if the first trip was never buzzed" {
+  tab = open_house("cottage")
+  solder(tab, ["2 3", "4 5 6"])
+  climb(tab)
+  tab.click("Iron")
+  solder(tab, ["A B E", "C D"])
+  climb(tab)
+  tab.click("Snip all")
+  press_ends(tab, "1 2 5")
+  expect advice(tab).ends_with("solder 1, 2 and 5 together, and then 3 and 6.")
+}
+
+test "hints come one at a time, and asking in one house doesn't spoil the next" {
+  tab = open_house("townhouse")
+  expect advice(tab) == ""
+  tab.click("Give me a hint")
+  expect advice(tab) == "1 + 2 + 3 + 4 + 5 = 15."
+  tab.click("Another hint")
+  expect tab.count(css(".advice p")) == 2 and tab.count(css(".advice button")) == 0
+  go_to(tab, "Inn")
+  expect advice(tab) == ""
+}

@@ -1,0 +1,52 @@
+// The coach talks a newcomer through the cottage. It goes by the job alone, so it has something
+// to say however far they stray.
+import ../rules/ends { End, names, places }
+import ../rules/job { Job }
+import ../rules/joints { Group }
+
+pub fn advice(job: Job) -> Text {
+  trip = job.trips.last() else return opening_advice(job)
+  floor = job.floor()
+  if trip.unheard() > 0 {
+    if job.joints(floor).bundles.is_empty() {
+      return "Buzz each end that's marked with a ?. Its mark becomes the size of its bundle in the {floor.other().name}."
+    }
+
+    return "The joints on this floor would carry the buzz too. Snip them all, and then buzz."
+  }
+
+  if are_marks_distinct(job, []) {
+    return "A wire has the same marks at both ends, and now no two wires are alike. Take the tags, match them up, and switch on."
+  }
+
+  if are_marks_distinct(job, job.joints(floor).bundles) {
+    return "That gives every wire its own marks. Take the stairs to the {floor.other().name}."
+  }
+
+  if trip.heard.sorted_by(group => group.size) is [[lone], [a, b], [c, d, _]] {
+    return "Ends with the same mark are still alike. Take the iron and part them: solder {names(floor, [lone, a, c].sorted())} together, and then {names(floor, [b, d].sorted())}."
+  }
+
+  "Ends with the same marks are still alike. Part them by soldering them into bundles of different sizes, and take the stairs."
+}
+
+fn opening_advice(job: Job) -> Text {
+  if job.joints(:cellar).bundles.map(bundle => bundle.size).sorted() == [2, 3] {
+    return "One, two and three: you'll know those groups by their sizes upstairs. Climb up."
+  }
+
+  "Start here. Solder 2 and 3 together, and then 4, 5 and 6. Leave 1 loose."
+}
+
+// Whether each end on this floor would have its own marks, if these bundles added one more.
+fn are_marks_distinct(job: Job, bundles: [Group]) -> Bool {
+  // A trip that was only partly buzzed may have no marks to match on the other floor.
+  finished = job.trips.filter(trip => trip.unheard() == 0)
+  marks = places(job.wires()).map(
+    place => (
+      finished.map(trip => trip.group_of(End { floor: job.floor(), place })?.size),
+      bundles.first_where(bundle => bundle.has(place))?.size,
+    )
+  )
+  Set.of(marks).size == job.wires()
+}
