@@ -39,7 +39,7 @@ body {
   background: var(--panel);
 }
 
-.toolbox .readout { min-height: 2lh; margin: 0; padding-inline: 0.25rem }
+.toolbox .readout { min-height: 2lh; margin: 0 }
 .toolbox .buttons { display: flex; gap: 0.5rem }
 .toolbox .buttons button { flex: 1 }
 .toolbox .buttons:not(.segmented) button:not(.primary) { background: var(--line) }

@@ -1,33 +1,48 @@
 import icons { Icon }
+import widgets/dialog
 import widgets/tabs
+import ./state/bench
 import ./state/game
+import ./state/replay
 import ./state/sound
 import ./views/advice { Advice }
 import ./views/job_card { JobCard }
 import ./views/notebook { Notebook }
+import ./views/playback { Playback }
 import ./views/scene { Scene }
 import ./views/street { Street }
 import ./views/toolbox { Toolbox }
 import ./views/verdict { Verdict }
+import ./views/ways_out { WaysOut }
+
+// The house shows the electrician's job in place of the player's, while she's being watched.
+live job = replay.showing?.job() else game.job
 
 view Page() {
   <div class="page dark">
     <header><h1>"Cellar " <i>"to"</i> " Attic"</h1><Street/><SoundButton/></header>
     <tabs.Panel id="street" class="panel">
-      <main>
-        <Scene house={game.house} job={game.job}/>
-        <aside>
-          <JobCard job={game.job}>
-            if not game.job.is_lit {
-              <Advice key={game.house} house={game.house} job={game.job}/>
-            }
-          </JobCard>
-          if game.job.is_lit { <Verdict job={game.job}/> } else { <Toolbox/> }
-          <Notebook job={game.job}/>
-        </aside>
-      </main>
+      <main><Scene key={game.house} house={game.house} job={@job}/><Sidebar/></main>
     </tabs.Panel>
+    <dialog.ConfirmDialog/>
   </div>
+}
+
+view Sidebar() {
+  <aside>
+    <JobCard job={@job}>
+      if bench.is_at_work {
+        <Advice key={game.house} house={game.house} job={@job}/>
+      }
+    </JobCard>
+    if replay.showing is some(showing) {
+      <Playback showing={showing}/>
+    } else {
+      if @job.is_lit { <Verdict job={@job}/> } else { <Toolbox/> }
+      <WaysOut/>
+    }
+    <Notebook job={@job}/>
+  </aside>
 }
 
 view SoundButton() {

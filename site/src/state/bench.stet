@@ -3,6 +3,7 @@ import ../rules/ends { End, places }
 import ../rules/job { Move, Refusal }
 import ./buzzer
 import ./game
+import ./replay
 import ./sound
 
 const time_on_stairs = 900ms
@@ -17,6 +18,8 @@ pub var refusal: Refusal? = none
 
 // The pointer or the focus is on this end, so its companions are picked out.
 pub var pointed_at: End? = none
+
+pub live is_at_work = not game.job.is_lit and replay.showing is none
 
 live floor = game.job.floor()
 live joints = game.job.joints(@floor)
@@ -49,9 +52,7 @@ pub fn let_go() {
 }
 
 // A tag is only a note of what the player believes, so it can be written from either floor.
-pub fn can_reach(end: End) -> Bool {
-  not game.job.is_lit and (end.floor == @floor or @tool == :tags)
-}
+pub fn can_reach(end: End) -> Bool { @is_at_work and (end.floor == @floor or @tool == :tags) }
 
 pub fn touch(end: End) {
   match @tool {

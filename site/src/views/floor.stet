@@ -15,7 +15,7 @@ pub view FloorPlan(job: Job, floor: Floor) {
     aria-label="The {floor.name}"
   >
     <div class="line slack">
-      <span></span><Bundles job={job} floor={floor} is_in_reach={is_here and not job.is_lit}/>
+      <span></span><Bundles job={job} floor={floor} is_in_reach={is_here and bench.is_at_work}/>
     </div>
     <div class="line">
       <h3>{floor.name}</h3>

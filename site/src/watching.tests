@@ -1,0 +1,76 @@
+import test_tabs { css, open_tab, wait }
+import ./player { climb, figures, go_to, knots, light_cottage, open_house, readout, tags }
+
+with test_tabs
+
+test "the electrician lights the player's own wiring, in the target number of climbs" {
+  tab = open_house("mill")
+  tab.click("Watch the electrician")
+  tab.click("Watch")
+  expect tab.is_disabled("End 1")
+  wait(2m)
+  expect readout(tab) == "She switches on, and the house is lit in 4 climbs."
+  expect tags(tab, "cellar") == "I J L N E B K A H O F C G D M"
+  expect figures(tab) == ["4", "4", "15/15"] and tab.count(css(".room.lit")) == 15
+
+  tab.click("Done")
+  expect figures(tab) == ["0", "4", "0/15"] and tab.count(css(".bulbs .lit")) == 0
+}
+
+test "the plan can be stepped through, and stepping pauses it" {
+  tab = open_house("cottage")
+  light_cottage(tab)
+  tab.click("Watch the electrician")
+  for _ in 0..4 { tab.click("Next move") }
+  wait(10s)
+  expect readout(tab) == "A, D and F buzz together." and tab.texts(css(".buzzing")) == ["D", "F"]
+  for _ in 0..3 { tab.click("Previous move") }
+  expect readout(tab) == "She solders 2 and 3 together." and tab.is_visible("Move 1 of 20")
+  expect knots(tab, "cellar") == ["Snip 2 and 3"] and tab.is_disabled("Snip 2 and 3")
+
+  tab.click("Play")
+  wait(2s)
+  expect tab.is_visible("Move 2 of 20")
+  tab.click("Done")
+  expect tab.is_visible("Lit in 0 climbs!")
+}
+
+test "reloading after a look at the answer doesn't bring that wiring back" {
+  tab = open_house("cottage")
+  tab.click("Watch the electrician")
+  tab.click("Watch")
+  tab.reload()
+  light_cottage(tab)
+  expect readout(tab).starts_with("Bang!")
+}
+
+test "going to another house ends the showing" {
+  tab = open_house("townhouse")
+  tab.click("Watch the electrician")
+  tab.click("Watch")
+  wait(11s)
+  go_to(tab, "Cottage")
+  wait(10s)
+  expect figures(tab) == ["0", "2", "0/6"] and tab.is_enabled("End 1")
+}
+
+test "starting over asks first" {
+  tab = open_house("cottage")
+  climb(tab)
+  tab.click(each("Start over", "Watch the electrician"))
+  tab.click("Cancel")
+  expect figures(tab)[0] == "1"
+  tab.click("Start over")
+  tab.click("Rewire")
+  expect figures(tab)[0] == "0" and tab.is_visible("Climb up")
+}
+
+test "a question about one house can't wipe another" {
+  tab = open_house("cottage")
+  tab.click("Start over")
+  other = open_tab("/")
+  go_to(other, "Inn")
+  climb(other)
+  tab.click("Rewire")
+  expect figures(other) == ["1", "2", "0/15"]
+}
