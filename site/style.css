@@ -26,6 +26,8 @@ body {
     linear-gradient(var(--night), #1c2549);
 }
 
+dialog { border: 1px solid var(--line); background: var(--panel) }
+
 /* A line across a floor has a label by the stairs, and then a cell for each end (layout.stet). */
 .line { display: grid; grid-template-columns: 11% 88%; align-items: center }
 .cells { display: grid; grid-auto-flow: column; grid-auto-columns: minmax(0, 1fr); justify-items: center }

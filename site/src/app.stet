@@ -3,9 +3,11 @@ import widgets/dialog
 import widgets/tabs
 import ./state/bench
 import ./state/game
+import ./state/keys
 import ./state/replay
 import ./state/sound
 import ./views/advice { Advice }
+import ./views/help { Help }
 import ./views/job_card { JobCard }
 import ./views/notebook { Notebook }
 import ./views/playback { Playback }
@@ -19,8 +21,12 @@ import ./views/ways_out { WaysOut }
 live job = replay.showing?.job() else game.job
 
 view Page() {
-  <div class="page dark">
-    <header><h1>"Cellar " <i>"to"</i> " Attic"</h1><Street/><SoundButton/></header>
+  <div class="page dark" on.keydown={keys.press(event)}>
+    <header>
+      <h1>"Cellar " <i>"to"</i> " Attic"</h1>
+      <Street/>
+      <div class="row end"><SoundButton/><Help/></div>
+    </header>
     <tabs.Panel id="street" class="panel">
       <main><Scene key={game.house} house={game.house} job={@job}/><Sidebar/></main>
     </tabs.Panel>
@@ -47,7 +53,7 @@ view Sidebar() {
 
 view SoundButton() {
   <button
-    class="icon ghost end"
+    class="icon ghost"
     aria-label={if sound.is_muted { "Turn sound on" } else { "Turn sound off" }}
     on.click={sound.toggle()}
   >

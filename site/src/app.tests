@@ -1,5 +1,5 @@
 import test_tabs { css, open_tab }
-import ./player { figures, go_to, open_house }
+import ./player { figures, go_to, knots, open_house, press_ends, readout }
 
 with test_tabs
 
@@ -24,4 +24,40 @@ test "each house shows its own target, and the chosen one is remembered" {
 
 test "a save that can't be read starts a new game" {
   expect open_house("lighthouse").is_visible("The Cottage")
+}
+
+test "the keys solder, climb and change tools, but don't climb away from picked ends" {
+  tab = open_house("cottage")
+  tab.press_in("End 2", "enter")
+  tab.press_in("End 3", "enter")
+  tab.press("c")
+  expect figures(tab)[0] == "0"
+  tab.press("s")
+  tab.press("c")
+  expect knots(tab, "cellar") == ["Snip 2 and 3"] and figures(tab)[0] == "1"
+
+  tab.press("t")
+  press_ends(tab, "B")
+  expect readout(tab) == "Which end in the cellar is the same wire as B?"
+  tab.press("escape")
+  expect readout(tab).starts_with("Pick an end on each floor")
+}
+
+test "the keys do nothing behind the help, or while the electrician works" {
+  tab = open_house("cottage")
+  tab.click("How to play")
+  tab.press("c")
+  tab.click("Back to work")
+  expect figures(tab)[0] == "0"
+
+  tab.click("Watch the electrician")
+  tab.click("Watch")
+  tab.press("c")
+  tab.click("Done")
+  expect figures(tab)[0] == "0"
+}
+
+test "pressing things at random breaks nothing" {
+  set_time_limit(120s)
+  open_house(each("cottage", "inn", "school")).run_random_steps(120)
 }

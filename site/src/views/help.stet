@@ -1,0 +1,45 @@
+// The rules of the game, behind a button.
+import icons { Icon }
+import widgets/dialog
+import widgets/shortcuts
+import ../rules/job { climbs_per_fuse }
+import ../state/keys
+
+pub view Help() {
+  var is_open = false
+
+  <button class="icon ghost" aria-label="How to play" on.click={@is_open = true}>
+    <Icon name={icons.circle_question_mark}/>
+  </button>
+  if @is_open {
+    <dialog.Dialog class="help" aria-label="The rules" on.close={@is_open = false}>
+      <h2 tabindex="-1" autofocus>"Which number is which letter?"</h2>
+      <p>"Each numbered end in the cellar is the same wire as one lettered end in the attic."</p>
+      <ul>
+        <li>
+          <b>"Solder "</b>"ends into bundles on the floor where you stand. Press a knot to snip it."
+        </li>
+        <li>
+          <b>"Climb "</b>"to the other floor. Every trip counts, up or down. The tools are free."
+        </li>
+        <li>
+          <b>"Buzz "</b>
+          "an end. Another end sounds if there's a path to it, through wires and through joints on either floor. A broken wire carries nothing."
+        </li>
+        <li>
+          <b>"Read the marks. "</b>
+          "For each trip, they give the size of the group that an end was soldered in or heard in. Point at one to see the rest of its group."
+        </li>
+        <li>
+          <b>"Tag "</b>
+          "every wire, and switch on. A wrong tag blows a fuse, which costs {climbs_per_fuse} climbs."
+        </li>
+      </ul>
+      <p>
+        "An electrician has done your house already, and her climbs are the target. Meet it for three bulbs, or come within two climbs for two."
+      </p>
+      <shortcuts.Sheet class="wide-only" commands={keys.commands}/>
+      <footer><button class="primary" on.click={@is_open = false}>"Back to work"</button></footer>
+    </dialog.Dialog>
+  }
+}
