@@ -48,3 +48,7 @@ dialog { border: 1px solid var(--line); background: var(--panel) }
 .toolbox .buttons button:enabled:hover { filter: brightness(1.15) }
 .toolbox .segmented { width: auto; gap: 0; background: var(--night) }
 .toolbox .segmented [aria-pressed="true"] { background: var(--paper); color: var(--ink) }
+
+@media (width < 60rem) {
+  .toolbox { position: sticky; bottom: 0.25rem; z-index: 1 }
+}

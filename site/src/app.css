@@ -5,11 +5,14 @@ h1 { margin: 0; font-size: 1.6rem; color: var(--paper); white-space: nowrap }
 h1 i { color: var(--lamp); font-weight: 400 }
 
 .panel { margin: 0; padding: 0 }
-main { display: grid; grid-template-columns: minmax(0, 1fr) 23rem; gap: 2.25rem; align-items: start }
+
+/* The house is narrower in a low window, so that both of its floors stay in view. */
+main { display: grid; grid-template-columns: minmax(0, max(42rem, 180dvh - 39rem)) 24rem; justify-content: center; gap: 2.25rem; align-items: start }
 aside { display: grid; grid-template-columns: minmax(0, 1fr); gap: 0.9rem }
 
 @media (width < 60rem) {
-  .page { padding: 0 0.25rem; overflow-x: clip }
-  header { padding-inline: 0.5rem }
-  main { display: flex; flex-direction: column; align-items: stretch; gap: 1rem }
+  .page { padding: 0 0.25rem 1rem; overflow-x: clip }
+  header { padding: 0.25rem 0.5rem 0.6rem }
+  main { display: flex; flex-direction: column; align-items: stretch; gap: 0.6rem }
+  aside { display: contents }
 }

@@ -61,3 +61,16 @@ test "pressing things at random breaks nothing" {
   set_time_limit(120s)
   open_house(each("cottage", "inn", "school")).run_random_steps(120)
 }
+
+test "a phone shows every house and every end, with the tools below them" {
+  set_time_limit(120s)
+  tab = open_house(each("cottage", "school"))
+  tab.resize(390, 780)
+  expect not tab.overflows_horizontally(css("html"))
+    and not tab.overflows_horizontally(css(".street"))
+  toolbox = tab.bounding_box(css(".toolbox"))
+  expect toolbox.y + toolbox.height <= 780.0
+  for end in tab.bounding_boxes(css(".wire-end")) {
+    expect end.width > 20.0 and not end.overlaps(toolbox)
+  }
+}

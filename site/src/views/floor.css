@@ -36,7 +36,7 @@ h3 {
   position: relative;
   display: grid;
   place-items: center;
-  width: min(100% - max(1cqw - 3px, 1px), 3.5rem);
+  width: min(100% - max(1cqw - 3px, 1px), 3.5rem, 12cqw);
   height: 2.25rem;
   min-height: 0;
   padding: 0;
@@ -44,7 +44,7 @@ h3 {
   background: #e6dcc6;
   box-shadow: inset 0 -3px #0003;
   color: var(--ink);
-  font-size: max(1.9cqw, 12px);
+  font-size: max(2.1cqw, 12px);
   font-weight: 700;
   touch-action: manipulation;
 }

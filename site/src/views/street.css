@@ -12,3 +12,9 @@
 @media (width < 74rem) {
   .street { order: 1; flex-basis: 100% }
 }
+
+@media (width < 46rem) {
+  .street :global([role="tab"]) { flex: 1 0 auto; flex-direction: column; gap: 1px; padding: 0 1px 0.4rem }
+  .sign { width: 1.2rem; height: 1.2rem }
+  .address { justify-items: center; font-size: 0.68rem }
+}
