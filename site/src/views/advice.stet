@@ -11,7 +11,7 @@ pub view Advice(house: House, job: Job) {
   hints = stories.hints(house)
 
   <div class="advice" aria-live="polite" tabindex="-1">
-    if house == :cottage { <p>{coach.advice(job)}</p> }
+    if house == :cottage { <p class="coach">{coach.advice(job)}</p> }
     for index, hint in hints key index {
       if index < @hints_shown { <p>{hint}</p> }
     }

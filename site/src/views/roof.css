@@ -5,3 +5,9 @@ svg { display: block; width: 100%; overflow: visible }
 .window { fill: var(--night); transition: fill 0.4s }
 .bars { stroke: var(--wall); stroke-width: 3 }
 .lit .window { fill: var(--lamp); filter: drop-shadow(0 0 12px var(--lamp)); transition-delay: 2s }
+
+.sails { fill: #cfc5ad; stroke: #4a3a2c; stroke-width: 2 }
+
+@media not (prefers-reduced-motion) {
+  .lit .sails { rotate: 2turn; transition: rotate 12s ease-in-out }
+}

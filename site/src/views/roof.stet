@@ -7,7 +7,7 @@ table skyline(house: House) -> Literal {
   :bakery    => "M740 60l8-52h-8V0h86v8h-8l8 52z"
   :inn       => "M190 60V4h40v56zM770 60V4h40v56zM250 60V14h26v46z"
   :school    => "M465 40V16h-14l49-22 49 22h-14v24z"
-  :mill      => "M760 30L690-8l-12 22zM760 30l70-38 12 22zM740 60l8-36h24l8 36z"
+  :mill      => "M728 60l12-40q20-20 40 0l12 40z"
   :manor     => "M20 80L80-6l60 86zM860 80l60-86 60 86zM300 40V6h30v34zM670 40V6h30v34z"
 }
 
@@ -24,5 +24,14 @@ pub view Roof(house: House, is_lit: Bool) {
     <path class="dormer" d="M462 80V62a38 30 0 0 1 76 0v18z"/>
     <circle class="window" cx="500" cy="59" r="15"/>
     <path class="bars" d="M500 44v30M485 59h30"/>
+    if house == :mill { <Sails/> }
   </svg>
+}
+
+view Sails() {
+  <g transform="translate(760 30)">
+    <g class="sails">
+      for sail in 0..4 { <path d="M0 0V-45h14v34H0M0-22h14M0-33h14" transform="rotate({35 + 90 * sail})"/> }
+    </g>
+  </g>
 }

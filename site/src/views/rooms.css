@@ -4,6 +4,7 @@
 
 .room { color: #353e66 }
 .wallpaper { fill: oklch(22% 0.04 275) }
+.windows { fill: #1c2549; stroke: currentColor; stroke-width: 2.5 }
 .beam { fill: #fff6cf; opacity: 0 }
 .bulb { fill: #4a5380 }
 .shade { fill: currentColor }

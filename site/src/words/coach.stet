@@ -35,7 +35,7 @@ fn opening_advice(job: Job) -> Text {
     return "One, two and three: you'll know those groups by their sizes upstairs. Climb up."
   }
 
-  "Start here. Solder 2 and 3 together, and then 4, 5 and 6. Leave 1 loose."
+  "The wires all look alike, but bundles of different sizes don't. Solder 2 and 3 together, and then 4, 5 and 6. Leave 1 loose."
 }
 
 // Whether each end on this floor would have its own marks, if these bundles added one more.
