@@ -37,6 +37,8 @@ pub type Job {
   claim @limit.allows(@circuit.cellar.bundles) and @limit.allows(@circuit.attic.bundles)
   // A house is never lit while a tag is wrong or missing.
   claim if @is_lit { are_right(@tags, @circuit.wiring) }
+  // Nobody is ever charged a fuse for a right answer.
+  claim every tags in @blown { not are_right(tags, @circuit.wiring) }
 
 pub spec fn are_right(tags: Tags, wiring: Wiring) -> Bool {
   every wire in 0..wiring.count() { tags.pairs.get(wire) == wiring.attic_places[wire] }
@@ -88,6 +90,7 @@ pub fn Job.apply(edit self, move: Move) {
   // The other floor's joints are out of reach, and every trip there is counted.
   claim identical(@circuit.joints(old @floor().other()), old @circuit.joints(@floor().other()))
   claim @trips.size == old @trips.size + if succeeds and move == :climb { 1 } else { 0 }
+  claim if move == :switch_on { @is_lit == are_right(old @tags, @circuit.wiring) }
 
   if @is_lit { fail Refusal.finished }
   match move {
@@ -135,7 +138,7 @@ fn Job.note_buzz(edit self, place: Int) {
 
 fn Job.switch_on(edit self) {
   require not @is_lit
-  claim if succeeds { @is_lit == are_right(@tags, @circuit.wiring) }
+  claim @is_lit == are_right(@tags, @circuit.wiring)
 
   if not places(@wires()).all(wire => @tags.pairs.has(wire)) { fail Refusal.tags_missing }
   if @blown.has(@tags) { fail Refusal.tried_before }

@@ -9,6 +9,10 @@ pub type Wiring { pub readonly attic_places: List<Int>, pub readonly broken: Int
   claim if @broken is some(wire) { 0 <= wire < @attic_places.size }
 
 fn is_one_to_one(attic_places: [Int]) -> Bool {
+  claim result
+    == (every place in attic_places { 0 <= place < attic_places.size }
+      and every place in 0..attic_places.size { attic_places.count_of(place) == 1 })
+
   attic_places.all(place => 0 <= place < attic_places.size)
     and places(attic_places.size).all(place => attic_places.count(other => other == place) == 1)
 }

@@ -19,7 +19,7 @@ pub var is_playing = false
 
 table pause_after(move: Move?) -> Duration {
   some(:tag(_, _)) => 600ms
-  some(:buzz(_)) => 1.2s
+  some(:buzz(_))   => 1.2s
   else             => 1.7s
 }
 

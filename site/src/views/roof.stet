@@ -31,7 +31,9 @@ pub view Roof(house: House, is_lit: Bool) {
 view Sails() {
   <g transform="translate(760 30)">
     <g class="sails">
-      for sail in 0..4 { <path d="M0 0V-45h14v34H0M0-22h14M0-33h14" transform="rotate({35 + 90 * sail})"/> }
+      for sail in 0..4 {
+        <path d="M0 0V-45h14v34H0M0-22h14M0-33h14" transform="rotate({35 + 90 * sail})"/>
+      }
     </g>
   </g>
 }

@@ -58,7 +58,12 @@ view Room(house: House, number: Int, is_lit: Bool) {
     style.--delay="{400 + number * 1500 / house.wires}ms"
   >
     <rect class="wallpaper" x={3.0 - width / 2.0} y="3" width={width - 6.0} height="74"/>
-    if across < 3 { <path class="windows" d="M-170 18h44v36h-44zm22 0v36m-22-18h44M126 18h44v36h-44zm22 0v36m-22-18h44"/> }
+    if across < 3 {
+      <path
+        class="windows"
+        d="M-170 18h44v36h-44zm22 0v36m-22-18h44M126 18h44v36h-44zm22 0v36m-22-18h44"
+      />
+    }
     <path class="beam" d="M-9 20h18l62 57H-71z"/>
     <circle class="bulb" cy="21" r="5"/>
     <path class="shade" d="M-1 3h2v8l11 9h-24l11-9z"/>
