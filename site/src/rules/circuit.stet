@@ -59,7 +59,7 @@ fn Circuit.reach(self, start: End) -> List<End> {
   var done = 0
   prove @is_path(Route { ends: [start] }, start, start)
   while done < reached.size {
-    invariant 0 <= done <= reached.size and reached.has(start)
+    // All that's reached has a path, and no step leads out from the ends that are done.
     invariant every end in reached { @has(end) and @has_path(start, end) }
     invariant every i in 0..done { @leads_only_to(reached[i], reached) }
 
