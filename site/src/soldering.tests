@@ -72,3 +72,10 @@ test "two tabs work on the same job, and it outlasts a reload" {
   tab.reload()
   expect knots(tab, "cellar") == ["Snip 3 and 4", "Snip 1 and 2"] and tab.is_visible("Climb down")
 }
+
+test "ends that are picked in a large house are let go on the way to a small one" {
+  tab = open_house("townhouse")
+  press_ends(tab, "14 15")
+  go_to(each(tab, open_tab("/")), "Cottage")
+  expect tab.count(css(".cellar .sleeve.bare")) == 6 and tab.is_visible("Climb up")
+}

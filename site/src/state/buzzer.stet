@@ -13,11 +13,11 @@ var probe: Int? = none
 pub action sweep(job: Job, place: Int) {
   restart if running
 
-  buzzing = job.buzzing(place)
-  @reading = Reading { clip: End { floor: job.floor(), place }, buzzing }
+  floor = job.floor()
+  @reading = Reading { clip: End { floor, place }, buzzing: job.buzzing(place) }
   for other in 0..job.wires() {
     @probe = other
-    sounds = other != place and buzzing.has(other)
+    sounds = has_buzzed(End { floor, place: other })
     if sounds { sound.buzz() }
     await sleep(if sounds { 110ms } else { 22ms })
   }
@@ -35,6 +35,7 @@ pub fn is_clipped(end: End) -> Bool { @reading?.clip == end }
 
 pub fn is_probed(end: End) -> Bool { @reading?.clip.floor == end.floor and @probe == end.place }
 
+// Both the sound and the glow go by this, so they can't disagree.
 pub fn has_buzzed(end: End) -> Bool {
   Reading { clip, buzzing } = @reading else return false
   end != clip

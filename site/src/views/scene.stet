@@ -7,7 +7,7 @@ import ./rooms { Rooms }
 import ./threads { Threads }
 import ./tinkerer { Tinkerer }
 
-pub table wall_color(house: House) -> Literal {
+table wall_color(house: House) -> Literal {
   :cottage   => "#86694a"
   :townhouse => "#8a4b42"
   :bakery    => "#9a6a6e"
