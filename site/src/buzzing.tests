@@ -19,6 +19,10 @@ test "the buzzer finds the cellar's bundles in the attic, and marks their sizes"
   wait(1s)
   expect readout(tab) == "Silence. Nothing here is connected to E."
   expect tab.count(css(".buzzing")) == 0 and marks(tab, "attic", 1) == "3 ? ? 3 1 3"
+
+  color_of_a = tab.attribute(css(".attic .mark:nth-child(1)"), "style")
+  expect color_of_a == tab.attribute(css(".cellar .mark:nth-child(4)"), "style")
+  expect color_of_a != tab.attribute(css(".cellar .mark:nth-child(2)"), "style")
 }
 
 test "the buzzer sounds through both floors' joints, and that's only noted once they're snipped" {

@@ -54,7 +54,8 @@ test "a climb waits for a half-made bundle, counts once, and leaves the cellar o
   tab.click("Let go")
   tab.double_click("Climb up")
   wait(1s)
-  expect figures(tab) == ["1", "2", "0/6"]
+  expect figures(tab) == ["1", "2", "0/6"] and tab.texts(css(".cellar .knot")) == ["2"]
+  expect tab.name_of(css(".tinkerer")) == "Standing in the attic"
   expect tab.is_disabled("End 1") and tab.is_disabled("Snip 1 and 2") and tab.is_enabled("End A")
   expect tab.count(css(".wire-end[aria-pressed=true]")) == 0
 }

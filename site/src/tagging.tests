@@ -17,6 +17,10 @@ test "a tag can start on either floor, be changed, and be removed" {
 
   // The second of six ends is 220 along the row, and the fifth is 660.
   expect tab.attribute(css(".thread"), "d") == "M220 240C220 120 660 120 660 0"
+
+  press_ends(tab, "2")
+  tab.click("Remove tag")
+  expect tab.count(css(".thread")) == 0
 }
 
 test "an end that's held for a tag isn't carried over to the iron" {
@@ -69,5 +73,9 @@ test "the broken wire is shown only once the house is lit" {
   expect tab.count(css(".splice")) == 0
   tab.click("Switch on")
   expect tab.is_visible("Wire 3–L was the broken one, and is spliced now.")
+  expect tab.is_visible("That beats the electrician, though it took a lucky guess.")
+
+  // The splice is halfway between the third end, at 147, and the twelfth, at 675.
+  expect tab.count(css(".thread[d^='M146.'] + .splice[cx^='410.']")) == 1
   expect tab.count(css(".splice")) == 1 and tab.count(css(".room.lit")) == 15
 }
