@@ -3,7 +3,7 @@
 import json { Json }
 import ./circuit { Circuit }
 import ./ends { End, Floor, places }
-import ./joints { Group, Joints, Limit }
+import ./joints { Group, Joints, Limit, are_in_row, is_snipping, is_soldering }
 import ./tags { Tags }
 import ./trips { Trip }
 import ./wiring { Wiring }
@@ -35,6 +35,8 @@ pub type Job {
   pub readonly is_lit: Bool = false,
 }
   claim @limit.allows(@circuit.cellar.bundles) and @limit.allows(@circuit.attic.bundles)
+  claim are_in_row(@circuit.cellar.bundles, @circuit.wiring.count())
+  claim are_in_row(@circuit.attic.bundles, @circuit.wiring.count())
   // A house is never lit while a tag is wrong or missing.
   claim if @is_lit { are_right(@tags, @circuit.wiring) }
   // Nobody is ever charged a fuse for a right answer.
@@ -83,9 +85,32 @@ fn Job.mistakes(self) -> Int {
   places(@wires()).count(wire => @tags.pairs.get(wire) != @circuit.wiring.attic_places[wire])
 }
 
+// These are the moves that a player is entitled to make.
+pub spec fn Job.allows(self, move: Move) -> Bool {
+  not @is_lit and match move {
+    :solder(chosen) => @limit.allows(@joints(@floor()).soldered(chosen, @wires()).bundles)
+    :snip(_) | :climb | :untag(_) => true
+    :buzz(place) => 0 <= place < @wires()
+    :tag(cellar, attic) => 0 <= cellar < @wires() and 0 <= attic < @wires()
+    :switch_on => not @blown.has(@tags) and every wire in 0..@wires() { @tags.pairs.has(wire) }
+  }
+}
+
 pub fn Job.apply(edit self, move: Move) {
+  claim succeeds == (old self).allows(move)
   claim if fails { identical(self, old self) }
   claim identical(@circuit.wiring, old @circuit.wiring) and @limit == old @limit
+
+  // Only a solder or a snip changes this floor's joints.
+  spec here = old @floor()
+  spec joints_before = old @joints(@floor())
+  claim if succeeds {
+    match move {
+      :solder(chosen) => is_soldering(joints_before, chosen, @wires(), @joints(here))
+      :snip(chosen) => is_snipping(joints_before, chosen, @joints(here))
+      else => identical(@joints(here), joints_before)
+    }
+  }
 
   // The other floor's joints are out of reach, and every trip there is counted.
   claim identical(@circuit.joints(old @floor().other()), old @circuit.joints(@floor().other()))
@@ -122,6 +147,8 @@ fn Job.existing(self, place: Int) -> Int {
 }
 
 fn Job.refit(edit self, take joints: Joints) {
+  proved require are_in_row(joints.bundles, @wires())
+
   if not @limit.allows(joints.bundles) { fail Refusal.over_limit }
   @circuit.joints(@floor()) = joints
 }

@@ -36,6 +36,16 @@ test "the toolbox's limit counts bundles that are merged" {
   expect clamped.joints(:cellar).bundles == [[0, 1, 2]]
 }
 
+test "a clamp is freed by a snip or a merge, and each floor has its own" {
+  full = start(limit: :clamps(1)).after([:solder([0, 1])])
+  expect full.after([:snip([0]), :solder([2, 3])]).joints(:cellar).bundles == [[2, 3]]
+  expect full.after([:climb, :solder([2, 3])]).joints(:attic).bundles == [[2, 3]]
+
+  six = Job(Wiring.of(places(6)) else panic("it's one to one"), :clamps(2))
+  merged = six.after([:solder([0, 1]), :solder([2, 3]), :solder([1, 2]), :solder([4, 5])])
+  expect merged.joints(:cellar).bundles == [[0, 1, 2, 3], [4, 5]]
+}
+
 test "a new tag replaces the old ones at both of its ends" {
   var job = start().after([:tag(0, 1), :tag(2, 3), :tag(0, 3)])
   expect job.tags.pairs.size == 1
