@@ -4,7 +4,7 @@ import json { Json }
 import ./circuit { Circuit }
 import ./ends { End, Floor, places }
 import ./joints { Group, Joints, Limit, are_in_row, is_snipping, is_soldering }
-import ./tags { Tags }
+import ./tags { Tags, is_tying, is_untying }
 import ./trips { Trip }
 import ./wiring { Wiring }
 
@@ -41,12 +41,24 @@ pub type Job {
   claim if @is_lit { are_right(@tags, @circuit.wiring) }
   // Nobody is ever charged a fuse for a right answer.
   claim every tags in @blown { not are_right(tags, @circuit.wiring) }
+  // Nothing takes back a climb, or forgets a blown fuse.
+  claim every method { @climbs() >= old @climbs() }
+  claim every method {
+    @blown.size >= old @blown.size and identical(@blown[..old @blown.size], (old @blown)[..])
+  }
 
 pub spec fn are_right(tags: Tags, wiring: Wiring) -> Bool {
   every wire in 0..wiring.count() { tags.pairs.get(wire) == wiring.attic_places[wire] }
 }
 
-pub fn Job.new(wiring: Wiring, limit: Limit) -> Job { Job { circuit: Circuit { wiring }, limit } }
+pub fn Job.new(wiring: Wiring, limit: Limit) -> Job {
+  claim identical(result.circuit.wiring, wiring) and result.limit == limit
+  claim result.climbs() == 0 and result.floor() == :cellar and not result.is_lit
+  claim result.tags.pairs.size == 0
+    and every floor: Floor { result.joints(floor).bundles.size == 0 }
+
+  Job { circuit: Circuit { wiring }, limit }
+}
 
 pub fn Job.wires(self) -> Size { @circuit.wiring.count() }
 
@@ -78,6 +90,8 @@ pub fn Job.buzzing(self, place: Int) -> Group {
 
 // Returns how many tags are wrong, but only if they've already cost a fuse.
 pub fn Job.known_mistakes(self) -> Int? {
+  claim (result is not none) == @blown.has(@tags)
+
   if @blown.has(@tags) { @mistakes() } else { none }
 }
 
@@ -116,6 +130,24 @@ pub fn Job.apply(edit self, move: Move) {
   claim identical(@circuit.joints(old @floor().other()), old @circuit.joints(@floor().other()))
   claim @trips.size == old @trips.size + if succeeds and move == :climb { 1 } else { 0 }
   claim if move == :switch_on { @is_lit == are_right(old @tags, @circuit.wiring) }
+
+  // The stairs cost one climb and wrong tags cost two. All else is free.
+  spec is_wrong = move == :switch_on and not old are_right(@tags, @circuit.wiring)
+  spec cost = if move == :climb { 1 } else if is_wrong { 2 } else { 0 }
+  claim if succeeds { @climbs() == old @climbs() + cost }
+  claim if succeeds and is_wrong { identical(@blown[@blown.size - 1], @tags) }
+  claim @floor() == if succeeds and move == :climb { here.other() } else { here }
+
+  // The tags that are judged are those that the player wrote, and only the switch judges them.
+  claim if succeeds {
+    match move {
+      :tag(cellar, attic) => is_tying(old @tags, cellar, attic, @tags)
+      :untag(cellar) => is_untying(old @tags, cellar, @tags)
+      else => identical(@tags, old @tags)
+    }
+  }
+
+  claim if move != :switch_on { @is_lit == old @is_lit }
 
   if @is_lit { fail Refusal.finished }
   match move {

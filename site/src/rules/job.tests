@@ -66,3 +66,11 @@ test "wrong tags blow one fuse however often they're tried, and right ones light
   expect job.is_lit and job.climbs() == 2
   expect job.apply(:climb) fails Refusal.finished
 }
+
+test "every wrong set of tags costs its own fuse, and going back to one doesn't refund it" {
+  twice = start().after(swapped_tags).after([:switch_on, :tag(2, 1), :tag(3, 3), :switch_on])
+  expect twice.climbs() == 4 and twice.known_mistakes() == 4
+
+  again = twice.after([:untag(0), :climb]).after(swapped_tags).after([:switch_on])
+  expect again.climbs() == 5 and again.known_mistakes() == 2
+}
