@@ -161,13 +161,27 @@ pub fn Job.apply(edit self, move: Move) {
   }
 }
 
+// Returns the job after one move, or as it was if the move is refused.
+pub fn Job.after_one(take self, move: Move) -> Job {
+  @apply(move) catch _ { return self }
+  self
+}
+
+pub spec fn Job.replayed(self, moves: [Move]) -> Job {
+  last = moves.last() else return self
+  @replayed(moves[..moves.size - 1]).after_one(last)
+}
+
 // Returns the job after these moves, leaving out any that are refused.
 pub fn Job.after(self, moves: [Move]) -> Job {
   claim identical(result.circuit.wiring, @circuit.wiring) and result.limit == @limit
+  claim identical(result, @replayed(moves))
 
   var job = self
-  for move in moves {
-    job.apply(move) catch _ { continue }
+  for done, move in moves {
+    invariant identical(job, @replayed(moves[..done]))
+
+    job = job.after_one(move)
   }
 
   job

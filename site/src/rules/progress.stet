@@ -2,7 +2,7 @@
 // saved text can put a house in a state that play couldn't reach.
 import json { Json }
 import ./houses { House, Seed, wirings_per_house }
-import ./job { Job, Move }
+import ./job { Job, Move, are_right }
 
 pub data Attempt is Json { seed: Seed, moves: List<Move> = [] }
 
@@ -12,12 +12,21 @@ pub fn Score.bulbs(self) -> Int {
   if @climbs <= @target { 3 } else if @climbs <= @target + 2 { 2 } else { 1 }
 }
 
-pub data Progress is Json {
+// Other files may choose the house, but only the methods here can change a job or a score.
+pub type Progress {
   // This is the wiring of each house that hasn't been tried yet.
   first_seed: Seed,
-  house: House = :cottage,
+  pub house: House = :cottage,
   attempts: Map<House, Attempt> = Map(),
-  bests: Map<House, Score> = Map(),
+  pub readonly bests: Map<House, Score> = Map(),
+}
+
+pub Progress is Json
+
+pub fn Progress.new(first_seed: Seed) -> Progress {
+  claim result.bests.size == 0 and result.attempts.size == 0
+
+  Progress { first_seed }
 }
 
 pub fn Progress.attempt(self) -> Attempt {
@@ -26,6 +35,16 @@ pub fn Progress.attempt(self) -> Attempt {
 
 pub fn Progress.job(self) -> Job { @house.job(@attempt().seed).after(@attempt().moves) }
 
+// The player stays in the same house, and every other one keeps its job and its score.
+pub spec fn keeps_other_houses(before: Progress, after: Progress) -> Bool {
+  after.house == before.house and after.first_seed == before.first_seed and every house: House {
+    if house != before.house {
+      after.attempts.get(house) == before.attempts.get(house)
+        and after.bests.get(house) == before.bests.get(house)
+    }
+  }
+}
+
 // Makes a move in the current house, and records the score if that lights it.
 pub fn Progress.make(edit self, move: Move, target: Size) {
   claim if fails { identical(self, old self) }
@@ -33,6 +52,31 @@ pub fn Progress.make(edit self, move: Move, target: Size) {
   // A best score is never lost, or replaced by a worse one.
   claim every house, best in old @bests {
     @bests.get(house) is some(now) and now.climbs <= best.climbs
+  }
+
+  // The move is saved, so that the job that's rebuilt is the one that it left.
+  spec done = old @job().after_one(move)
+  claim succeeds == old @job().allows(move)
+  claim if succeeds {
+    @attempt().seed == old @attempt().seed
+      and identical(@attempt().moves[..], old @attempt().moves + [move])
+  }
+
+  claim if @job() returns rebuilt { identical(rebuilt, done) }
+  claim keeps_other_houses(old self, self)
+
+  // A score is recorded exactly when the move lights the house, for the first time or in fewer
+  // climbs.
+  spec is_unbeaten = old @bests.get(@house) is some(best) and best.climbs <= done.climbs()
+  claim if succeeds and done.is_lit and not is_unbeaten {
+    @bests.get(@house) is some(now) and now.climbs == done.climbs() and now.target == target
+  } else {
+    identical(@bests, old @bests)
+  }
+
+  // Nobody earns a score except by switching on with the right tags for the wiring that was dealt.
+  claim if not identical(@bests, old @bests) {
+    move == :switch_on and old are_right(@job().tags, @house.wiring(@attempt().seed))
   }
 
   var job = @job()
@@ -46,6 +90,8 @@ pub fn Progress.make(edit self, move: Move, target: Size) {
 // Starts the current house again, with its next wiring.
 pub fn Progress.rewire(edit self) {
   claim identical(@bests, old @bests)
+  claim @attempt().moves.is_empty() and @attempt().seed != old @attempt().seed
+  claim keeps_other_houses(old self, self)
 
   @attempts[@house] = Attempt { seed: (@attempt().seed + 1) % wirings_per_house }
 }

@@ -26,3 +26,22 @@ test "each house keeps its own job" {
   progress.house = :cottage
   expect progress.job().climbs() == 1 and progress.bests.size == 0
 }
+
+test "a blown fuse records no score, and counts in the one that follows" {
+  var progress = Progress { first_seed: 0 }
+  for place in 0..6 { progress.make(:tag(place, place), 2) }
+  progress.make(:switch_on, 2)
+  expect progress.bests.size == 0
+
+  progress.finish_in(1)
+  expect progress.bests.get(:cottage) == Score { climbs: 3, target: 2 }
+}
+
+test "each house keeps its own score, however much better another's is" {
+  var progress = Progress { first_seed: 0 }
+  progress.finish_in(0)
+  progress.house = :inn
+  progress.finish_in(7)
+  expect House.all.map(house => progress.bests.get(house)?.climbs else -1)
+    == [0, -1, -1, 7, -1, -1, -1]
+}

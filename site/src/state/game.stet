@@ -7,7 +7,7 @@ import ../rules/progress { Progress }
 
 var first_seed: Seed = Random.below(wirings_per_house)
 
-live saved = storage.slot("cellar-to-attic", Progress { first_seed: @first_seed })
+live saved = storage.slot("cellar-to-attic", Progress(@first_seed))
 
 pub live house = @saved.value.house
 pub live seed = @saved.value.attempt().seed
