@@ -26,6 +26,17 @@ pub spec fn are_in_row(groups: [Group], count: Int) -> Bool {
   }
 }
 
+// These groups can be written down for a row of `count`, with no end shown twice.
+pub spec fn are_well_formed(groups: [Group], count: Int) -> Bool {
+  are_in_row(groups, count)
+    and are_apart(groups)
+    and every group in groups { group.size > 0 and is_in_order(group) }
+}
+
+pub spec fn are_together(groups: [Group], a: Int, b: Int) -> Bool {
+  any group in groups { group.has(a) and group.has(b) }
+}
+
 // What a house's toolbox can't do.
 pub type Limit = unlimited | pairs_only | clamps(Size)
 
@@ -50,7 +61,7 @@ pub type Joints { pub readonly bundles: List<Group> }
 pub fn Joints.new() -> Joints { Joints { bundles: [] } }
 
 pub fn Joints.joins(self, a: Int, b: Int) -> Bool {
-  claim result == any bundle in @bundles { bundle.has(a) and bundle.has(b) }
+  claim result == are_together(@bundles, a, b)
 
   @bundles.any(bundle => bundle.has(a) and bundle.has(b))
 }
@@ -115,10 +126,30 @@ pub fn Joints.snipped(self, chosen: [Int]) -> Joints {
   Joints { bundles: remains.filter(bundle => bundle.size >= 2) }
 }
 
+// Each end in the row is in one of the groups, with just the ends that it's joined to.
+pub spec fn Joints.are_shown_by(self, groups: [Group], count: Int) -> Bool {
+  are_well_formed(groups, count) and every a in 0..count {
+    every b in 0..count {
+      are_together(groups, a, b) == (a == b or are_together(@bundles, a, b))
+    }
+  }
+}
+
 // Returns the bundles, and a group of one for each loose end in a row of `count`.
 pub fn Joints.groups(self, count: Size) -> List<Group> {
+  proved require are_in_row(@bundles, count)
+  claim @are_shown_by(result, count)
+
   var groups = @bundles
   for place in 0..count {
+    // So far, the groups are the bundles and the loose ends to the left of this place.
+    invariant are_well_formed(groups, count)
+    invariant every a in 0..count {
+      every b in 0..count {
+        are_together(groups, a, b) == (a == b < place or @joins(a, b))
+      }
+    }
+
     if not @holds(place) { groups.push([place]) }
   }
 

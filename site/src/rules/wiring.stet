@@ -1,6 +1,6 @@
 // What's hidden in the walls: which cellar end is which attic end, and which wire is broken.
 import random
-import ./ends { places }
+import ./ends { Floor, places }
 
 // A wire is known by the place of its cellar end, and `attic_places` says where each comes out.
 pub type Wiring { pub readonly attic_places: List<Int>, pub readonly broken: Int? }
@@ -35,3 +35,23 @@ pub fn Wiring.tangled(edit rng: random.Rng, count: Size, has_break: Bool) -> Wir
 }
 
 pub fn Wiring.count(self) -> Size { @attic_places.size }
+
+// This is the place on the other floor that an end's wire carries current to, unless it's broken.
+pub spec fn Wiring.far_place(self, floor: Floor, place: Int) -> Int? {
+  claim if result is some(far) { 0 <= far < @count() and 0 <= place < @count() }
+
+  wire = if floor == :cellar { place } else { try @attic_places.find(place) }
+  top = try @attic_places.get(wire)
+  if @broken == wire { return none }
+  if floor == :cellar { top } else { wire }
+}
+
+pub proof fn wires_never_meet(wiring: Wiring) {
+  claim every later in 0..wiring.count() {
+    every earlier in 0..later { wiring.attic_places[earlier] != wiring.attic_places[later] }
+  } by {
+    if wiring.attic_places[earlier] == wiring.attic_places[later] {
+      count_of_repeated(wiring.attic_places, earlier, later)
+    }
+  }
+}
