@@ -1,6 +1,6 @@
 // Where current can flow, which is all that the buzzer knows.
 import ./ends { End, Floor, places }
-import ./joints { Group, Joints }
+import ./joints { Group, Joints, is_in_order }
 import ./wiring { Wiring }
 
 pub data Circuit { wiring: Wiring, cellar: Joints = Joints(), attic: Joints = Joints() }
@@ -45,6 +45,8 @@ pub fn Circuit.buzzing(self, clip: End) -> Group {
   claim every place in 0..@wiring.count() {
     result.has(place) == @has_path(clip, End { floor: clip.floor, place })
   }
+
+  claim is_in_order(result) and every place in result { 0 <= place < @wiring.count() }
 
   reached = @reach(clip)
   places(@wiring.count()).filter(place => reached.has(End { floor: clip.floor, place }))

@@ -13,8 +13,78 @@ pub spec fn are_linked(wiring: Wiring, far_groups: [Group], floor: Floor, a: Int
       and are_together(far_groups, far_a, far_b))
 }
 
+// The group has all the ends that are linked to any one of its own, and no others.
+pub spec fn is_linked_group(
+  wiring: Wiring,
+  far_groups: [Group],
+  floor: Floor,
+  group: [Int],
+) -> Bool {
+  every a in group {
+    every b in 0..wiring.count() { group.has(b) == are_linked(wiring, far_groups, floor, a, b) }
+  }
+}
+
+// A buzz is clean if it meets no joint on its own floor.
+pub spec fn is_clean(circuit: Circuit, clip: End) -> Bool {
+  every place in 0..circuit.wiring.count() {
+    if circuit.has_path(clip, End { floor: clip.floor, place }) {
+      not circuit.joints(clip.floor).holds(place)
+    }
+  }
+}
+
+// A clean buzz finds just the ends that are linked by the other floor's groups.
+pub proof fn clean_buzz_finds_group(
+  circuit: Circuit,
+  clip: End,
+  far_groups: [Group],
+  buzzing: [Int],
+) {
+  require circuit.has(clip) and is_clean(circuit, clip)
+  require circuit.joints(clip.floor.other()).are_shown_by(far_groups, circuit.wiring.count())
+  require every place in buzzing { 0 <= place < circuit.wiring.count() }
+  require every place in 0..circuit.wiring.count() {
+    buzzing.has(place) == circuit.has_path(clip, End { floor: clip.floor, place })
+  }
+
+  claim is_linked_group(circuit.wiring, far_groups, clip.floor, buzzing)
+
+  wiring = circuit.wiring
+  floor = clip.floor
+  prove every place in 0..wiring.count() {
+    buzzing.has(place) == are_linked(wiring, far_groups, floor, clip.place, place)
+  } by {
+    clean_buzz_finds_links(circuit, clip, End { floor, place })
+    loose_ends_link_nothing(circuit, far_groups, floor, clip.place, place)
+  }
+
+  prove every a in buzzing {
+    every b in 0..wiring.count() {
+      buzzing.has(b) == are_linked(wiring, far_groups, floor, a, b)
+    }
+  } by {
+    links_are_shared(wiring, far_groups, floor, clip.place, a, b)
+  }
+}
+
+// The notebook adds a group of one for each loose end, and those make no difference.
+proof fn loose_ends_link_nothing(
+  circuit: Circuit,
+  far_groups: [Group],
+  floor: Floor,
+  a: Int,
+  b: Int,
+) {
+  require circuit.joints(floor.other()).are_shown_by(far_groups, circuit.wiring.count())
+  claim are_linked(circuit.wiring, far_groups, floor, a, b)
+    == are_linked(circuit.wiring, circuit.joints(floor.other()).bundles, floor, a, b)
+
+  wires_never_meet(circuit.wiring)
+}
+
 // Ends that are linked to each other are linked to the same ends.
-pub proof fn links_are_shared(
+proof fn links_are_shared(
   wiring: Wiring,
   far_groups: [Group],
   floor: Floor,
@@ -38,16 +108,7 @@ spec fn is_near(circuit: Circuit, clip: End, end: End) -> Bool {
     and (far == end.place or are_together(bundles, far, end.place))
 }
 
-pub spec fn is_clean(circuit: Circuit, clip: End) -> Bool {
-  every place in 0..circuit.wiring.count() {
-    if circuit.has_path(clip, End { floor: clip.floor, place }) {
-      not circuit.joints(clip.floor).holds(place)
-    }
-  }
-}
-
-// A buzz that meets no joint on its own floor finds just the ends that the far bundles link.
-pub proof fn clean_buzz_finds_links(circuit: Circuit, clip: End, probe: End) {
+proof fn clean_buzz_finds_links(circuit: Circuit, clip: End, probe: End) {
   require circuit.has(clip) and probe.floor == clip.floor and is_clean(circuit, clip)
   claim circuit.has_path(clip, probe) == are_linked(
     circuit.wiring,

@@ -3,9 +3,10 @@
 import json { Json }
 import ./circuit { Circuit }
 import ./ends { End, Floor, places }
+import ./hearing { clean_buzz_finds_group, is_clean }
 import ./joints { Group, Joints, Limit, are_in_row, is_snipping, is_soldering }
 import ./tags { Tags, is_tying, is_untying }
-import ./trips { Trip }
+import ./trips { Trip, keeps_notes, true_groups_never_overlap }
 import ./wiring { Wiring }
 
 // A spare fuse is a flight of stairs away, and a flight back.
@@ -41,6 +42,14 @@ pub type Job {
   claim if @is_lit { are_right(@tags, @circuit.wiring) }
   // Nobody is ever charged a fuse for a right answer.
   claim every tags in @blown { not are_right(tags, @circuit.wiring) }
+  // All that's in the notebook is true, and nothing is ever rubbed out.
+  claim every trip in @trips { trip.is_true_of(@circuit.wiring) }
+  claim every method { keeps_notes(old @trips, @trips) }
+  // The latest trip shows the other floor's joints as they still are.
+  claim if @trips.last() is some(trip) {
+    trip.from == (if @trips.size % 2 == 1 { :cellar } else { :attic })
+      and @circuit.joints(trip.from).are_shown_by(trip.soldered, @circuit.wiring.count())
+  }
   // Nothing takes back a climb, or forgets a blown fuse.
   claim every method { @climbs() >= old @climbs() }
   claim every method {
@@ -110,6 +119,17 @@ pub spec fn Job.allows(self, move: Move) -> Bool {
   }
 }
 
+pub spec fn Job.can_note(self, place: Int) -> Bool {
+  not @trips.is_empty() and is_clean(@circuit, End { floor: @floor(), place })
+}
+
+// The latest trip has this end's group, and any other that it has is among those heard `before`.
+pub spec fn Job.has_noted(self, before: [Group], place: Int) -> Bool {
+  @trips.last() is some(trip)
+    and any group in trip.heard { group.has(place) }
+    and every group in trip.heard { group.has(place) or before.has(group) }
+}
+
 pub fn Job.apply(edit self, move: Move) {
   claim succeeds == (old self).allows(move)
   claim if fails { identical(self, old self) }
@@ -130,6 +150,15 @@ pub fn Job.apply(edit self, move: Move) {
   claim identical(@circuit.joints(old @floor().other()), old @circuit.joints(@floor().other()))
   claim @trips.size == old @trips.size + if succeeds and move == :climb { 1 } else { 0 }
   claim if move == :switch_on { @is_lit == are_right(old @tags, @circuit.wiring) }
+
+  // After the first climb, a buzz is noted unless it meets a joint on this floor. Nothing else is.
+  claim if succeeds {
+    match move {
+      :buzz(place) if @can_note(place) => @has_noted((old @trips)[@trips.size - 1].heard, place)
+      :climb => @trips[@trips.size - 1].heard.is_empty()
+      else => identical(@trips, old @trips)
+    }
+  }
 
   // The stairs cost one climb and wrong tags cost two. All else is free.
   spec is_wrong = move == :switch_on and not old are_right(@tags, @circuit.wiring)
@@ -202,8 +231,19 @@ fn Job.refit(edit self, take joints: Joints) {
 // A buzz that runs through a joint on this floor is left out of the notebook, since it doesn't
 // show how the other floor was bundled.
 fn Job.note_buzz(edit self, place: Int) {
+  claim identical(self, Job { ..old self, trips: @trips }) and @trips.size == old @trips.size
+  claim if @can_note(place) {
+    @has_noted((old @trips)[@trips.size - 1].heard, place)
+  } else {
+    identical(@trips, old @trips)
+  }
+
   group = @buzzing(place)
   if @trips.is_empty() or group.any(other => @joints(@floor()).holds(other)) { return }
+
+  spec trip = @trips[@trips.size - 1]
+  proof clean_buzz_finds_group(@circuit, End { floor: @floor(), place }, trip.soldered, group)
+  proof true_groups_never_overlap(trip, @circuit.wiring, group)
 
   edit heard = @trips[@trips.size - 1].heard
   if not heard.has(group) { heard.push(group) }

@@ -19,6 +19,14 @@ test "a buzz through this floor's own joints sounds, but isn't noted" {
   expect job.after([:snip([0]), :buzz(2)]).trips[1].heard == [[1, 2]]
 }
 
+test "a broken wire is noted by itself, and its bundle is noted without it" {
+  job = start(broken: 1).after([:solder([0, 1, 2]), :climb, :buzz(0), :buzz(3)])
+  expect job.trips[0].heard == [[0], [2, 3]] and job.trips[0].unheard() == 1
+
+  later = job.after([:solder([0, 1]), :climb, :snip([0, 1]), :buzz(3), :buzz(1), :climb, :buzz(2)])
+  expect later.trips.map(trip => trip.heard) == [[[0], [2, 3]], [[3], [1]], [[2]]]
+}
+
 test "a broken wire is silent, and is only named once the house is lit" {
   job = start(broken: 1).after([:solder([0, 1, 2]), :climb])
   expect job.buzzing(0) == [0] and job.buzzing(2) == [2, 3]
