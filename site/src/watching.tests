@@ -35,6 +35,17 @@ test "the plan can be stepped through, and stepping pauses it" {
   expect tab.is_visible("Lit in 0 climbs!")
 }
 
+test "the playback names each wire only once every end has its marks" {
+  set_time_limit(120s)
+  tab = open_house("mill")
+  tab.click("Watch the electrician")
+  tab.click("Watch")
+  while not readout(tab).starts_with("By her notes") { tab.click("Next move") }
+  expect tab.count(css(".mark")) == 4 * 30 and tab.count(css(".mark.unknown")) == 0
+  for _ in 0..2 { tab.click("Next move") }
+  expect readout(tab) == "By her notes, 3 can only be L."
+}
+
 test "reloading after a look at the answer doesn't bring that wiring back" {
   tab = open_house("cottage")
   tab.click("Watch the electrician")
