@@ -3,8 +3,12 @@ import test_tabs { BrowserTab, css, open_blank_tab, wait }
 
 // Opens a house with its first wiring, so that a test can know the answer.
 pub fn open_house(house: Str) -> BrowserTab {
+  open_save("\{\"first_seed\":0,\"house\":\"{house}\"}")
+}
+
+pub fn open_save(saved: Str) -> BrowserTab {
   tab = open_blank_tab()
-  tab.store(:local, "cellar-to-attic", "\{\"first_seed\":0,\"house\":\"{house}\"}")
+  tab.store(:local, "cellar-to-attic", saved)
 
   // The simulated browser has no audio, and tests are far quicker there than in Chromium.
   tab.store(:local, "cellar-to-attic-muted", "true")

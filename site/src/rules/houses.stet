@@ -22,7 +22,8 @@ pub const wirings_per_house = 200
 
 pub type Seed = Int where 0 <= it < wirings_per_house
 
-// The same seed always gives a house the same wiring.
+// The same seed always gives a house the same wiring, which saved jobs rely on. It depends on the
+// house's row in the table, so a new house has to go at the end.
 pub fn House.wiring(self, seed: Seed) -> Wiring {
   claim result.count() == @wires and (result.broken is not none) == @has_break
 
