@@ -31,7 +31,11 @@ pub fn House.wiring(self, seed: Seed) -> Wiring {
   Wiring.tangled(edit rng, @wires, @has_break)
 }
 
-pub fn House.job(self, seed: Seed) -> Job { Job(@wiring(seed), @limit) }
+pub fn House.job(self, seed: Seed) -> Job {
+  claim result.climbs() == 0 and not result.is_lit and result.limit == @limit
+
+  Job(@wiring(seed), @limit)
+}
 
 pub fn House.next(self) -> House? { House.all.get(Int(self) + 1) }
 
