@@ -59,6 +59,7 @@ pub proof fn clean_buzz_finds_group(
     loose_ends_link_nothing(circuit, far_groups, floor, clip.place, place)
   }
 
+  // That was for the clip, and any other end of the group would have heard the same.
   prove every a in buzzing {
     every b in 0..wiring.count() {
       buzzing.has(b) == are_linked(wiring, far_groups, floor, a, b)
@@ -108,6 +109,7 @@ spec fn is_near(circuit: Circuit, clip: End, end: End) -> Bool {
     and (far == end.place or are_together(bundles, far, end.place))
 }
 
+// Each link gives a path, and no path gets beyond the links.
 proof fn clean_buzz_finds_links(circuit: Circuit, clip: End, probe: End) {
   require circuit.has(clip) and probe.floor == clip.floor and is_clean(circuit, clip)
   claim circuit.has_path(clip, probe) == are_linked(
@@ -145,9 +147,11 @@ proof fn link_is_path(circuit: Circuit, clip: End, probe: End) {
       and circuit.wiring.far_place(clip.floor, probe.place) is some(back) {
     floor = clip.floor.other()
     (first, second) = (End { floor, place: out }, End { floor, place: back })
+
+    // The path goes out along one wire, through the far joint, and back along the other wire.
     wire_is_step(circuit, clip, first)
-    wire_is_step(circuit, second, probe)
     prove circuit.is_step(first, second)
+    wire_is_step(circuit, second, probe)
     prove circuit.is_path(Route { ends: [clip, first, second, probe] }, clip, probe)
   }
 }
@@ -161,7 +165,6 @@ proof fn clean_step_stays_near(circuit: Circuit, clip: End, from: End, to: End) 
     if from.floor != clip.floor { wire_is_step(circuit, from, clip) }
   } else if from.floor == clip.floor {
     link_is_path(circuit, clip, from)
-    prove circuit.joints(clip.floor).holds(from.place)
   }
 }
 

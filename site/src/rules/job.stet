@@ -207,11 +207,7 @@ pub fn Job.after(self, moves: [Move]) -> Job {
   claim identical(result, @replayed(moves))
 
   var job = self
-  for done, move in moves {
-    invariant identical(job, @replayed(moves[..done]))
-
-    job = job.after_one(move)
-  }
+  for move in moves { job = job.after_one(move) }
 
   job
 }

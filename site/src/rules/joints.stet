@@ -156,16 +156,12 @@ pub fn Joints.groups(self, count: Size) -> List<Group> {
   groups
 }
 
+// There is just one way to write a group, so `==` tells whether two have the same ends.
 pub proof fn same_ends_same_group(a: [Int], b: [Int]) {
   require is_in_order(a) and is_in_order(b)
   require every place in a { b.has(place) } and every place in b { a.has(place) }
   claim a == b
   decreases a.size
 
-  if a.size > 0 { prove b.has(a[a.size - 1]) }
-  if b.size > 0 { prove a.has(b[b.size - 1]) }
-  if a.size > 0 and b.size > 0 {
-    prove a[a.size - 1] == b[b.size - 1]
-    same_ends_same_group(a[..a.size - 1], b[..b.size - 1])
-  }
+  if a.size > 0 and b.size > 0 { same_ends_same_group(a[..a.size - 1], b[..b.size - 1]) }
 }

@@ -44,6 +44,8 @@ pub fn Trip.unheard(self) -> Int {
   } by {
     all_are_grouped(@soldered, wiring.count())
     sizes_add_up(@soldered, wiring.count())
+
+    // No end is heard in two groups either, so none is counted twice.
     sizes_add_up(@heard, wiring.count())
   }
 
@@ -89,19 +91,12 @@ proof fn sizes_add_up(groups: [Group], count: Int) {
   if groups.last() is some(last) {
     sizes_add_up(groups[..groups.size - 1], count)
     last_group_adds(groups, last.size, count)
-  } else {
-    none_are_grouped(groups, count)
   }
 }
 
 proof fn all_are_grouped(groups: [Group], count: Int) {
   require count >= 0 and every place in 0..count { are_together(groups, place, place) }
   claim count_grouped(groups, count) == count
-}
-
-proof fn none_are_grouped(groups: [Group], count: Int) {
-  require groups.is_empty()
-  claim count_grouped(groups, count) == 0
 }
 
 // Among the first `count` places, the last group adds the `size` ends that it has there.

@@ -46,6 +46,7 @@ pub spec fn Wiring.far_place(self, floor: Floor, place: Int) -> Int? {
   if floor == :cellar { top } else { wire }
 }
 
+// No two wires come out at the same attic end.
 pub proof fn wires_never_meet(wiring: Wiring) {
   claim every later in 0..wiring.count() {
     every earlier in 0..later { wiring.attic_places[earlier] != wiring.attic_places[later] }
