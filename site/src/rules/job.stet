@@ -119,6 +119,15 @@ pub spec fn Job.allows(self, move: Move) -> Bool {
   }
 }
 
+// The stairs cost one climb, and wrong tags cost two. All else is free.
+pub spec fn Job.cost(self, move: Move) -> Int {
+  match move {
+    :climb => 1
+    :switch_on if not are_right(@tags, @circuit.wiring) => 2
+    else => 0
+  }
+}
+
 pub spec fn Job.can_note(self, place: Int) -> Bool {
   not @trips.is_empty() and is_clean(@circuit, End { floor: @floor(), place })
 }
@@ -160,11 +169,12 @@ pub fn Job.apply(edit self, move: Move) {
     }
   }
 
-  // The stairs cost one climb and wrong tags cost two. All else is free.
-  spec is_wrong = move == :switch_on and not old are_right(@tags, @circuit.wiring)
-  spec cost = if move == :climb { 1 } else if is_wrong { 2 } else { 0 }
-  claim if succeeds { @climbs() == old @climbs() + cost }
-  claim if succeeds and is_wrong { identical(@blown[@blown.size - 1], @tags) }
+  // Each move is charged in full, and wrong tags are remembered.
+  claim if succeeds { @climbs() == old @climbs() + old @cost(move) }
+  claim if succeeds and move == :switch_on and not @is_lit {
+    identical(@blown[@blown.size - 1], @tags)
+  }
+
   claim @floor() == if succeeds and move == :climb { here.other() } else { here }
 
   // The tags that are judged are those that the player wrote, and only the switch judges them.
@@ -192,10 +202,17 @@ pub fn Job.apply(edit self, move: Move) {
 
 // Returns the job after one move, or as it was if the move is refused.
 pub fn Job.after_one(take self, move: Move) -> Job {
+  claim if old @allows(move) {
+    result.climbs() == old @climbs() + old @cost(move) and keeps_notes(old @trips, result.trips)
+  } else {
+    identical(result, old self)
+  }
+
   @apply(move) catch _ { return self }
   self
 }
 
+// This makes every move once, in order.
 pub spec fn Job.replayed(self, moves: [Move]) -> Job {
   last = moves.last() else return self
   @replayed(moves[..moves.size - 1]).after_one(last)
