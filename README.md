@@ -37,15 +37,38 @@ The brief left these open:
 
 **Proved**
 
+The proofs are about the code in site/src/rules, for calls that return. They don't show that a call
+can't panic or hang, and none covers the page's handlers or what it draws.
+
 - The buzzer finds an end exactly when there's a continuous path to it, of any length, through
   unbroken wires and the joints on either floor. Turning that answer into a glow and a sentence is
   only tested.
 - Each cellar end matches one attic end, and the other way round. No move changes the wiring.
-- Switching on lights the house exactly when every tag is right. Right tags never cost a fuse, and no
-  attic end is ever tagged with two cellar ends.
-- No move changes the other floor's joints, and only a climb adds a trip. A refused move changes
+- A solder joins the chosen ends and the bundles that they're in, and a snip cuts the chosen ends
+  loose. Neither makes or undoes any other joint, on either floor, and no other move changes a joint.
+- A solder is accepted exactly when the toolbox allows the bundles that it would leave. The only
+  other refusals are of a buzz or a tag on an end that doesn't exist, of switching on with tags that
+  are missing or have blown a fuse already, and of any move in a lit house. A refused move changes
   nothing.
-- No move or rewiring loses a house's best score, or makes it worse.
+- The notebook is true. A trip's soldered groups are the joints that were left behind. A heard group
+  is exactly the ends that one of those reaches through sound wires, or a broken wire's end by itself.
+  No end is listed twice in either, and the count of ends that aren't noted is right.
+- After the first climb, a buzz is noted exactly when it meets no joint on its own floor. No note is
+  ever rubbed out, and a trip never changes once the next has begun.
+- The group that's looked up for an end's mark is its group in the notebook. Drawing the marks and
+  the notebook is only tested.
+- A tag replaces just those on its two ends, removing one leaves the rest, and no other move changes
+  a tag. No attic end is ever tagged with two cellar ends.
+- Switching on lights the house exactly when every tag is right, and nothing else lights it.
+- A job starts at no climbs. The stairs add one, wrong tags add two, and all else is free, including
+  right tags. Nothing takes back a climb or forgets a blown fuse. A move costs the same when it's
+  replayed, for a saved job or for the target.
+- A score is recorded exactly when a move lights the house, for the first time or in fewer climbs than
+  its best, and it has that job's climbs. That takes the right tags for the wiring that was dealt. No
+  move or rewiring loses a best score, makes it worse, or touches another house. That the page passes
+  in the right target is only tested, and a score that's in the browser's storage is believed.
+- Each accepted move is added to the saved job, and replaying that gives the job as it was left.
+  Starting over clears the moves and changes the seed.
 
 **Checked each time that a house is opened**
 
@@ -58,9 +81,14 @@ The brief left these open:
 
 - That the electrician always succeeds. A test has her do all 1,400 wirings, each in the fewest climbs
   that can be sure of every tag. Those minimums were worked out by hand.
-- Which joints soldering and snipping make, and what each house's toolbox refuses.
-- The marks, the notebook, the cost of a fuse, the bulbs, the coach, saving, two tabs at once, and
-  what the page draws.
+- That "by her notes, 3 can only be L". On all 1,400 wirings, a search that shares none of her
+  reasoning finds just one labeling that fits her notebook, and it's the one that she writes. The
+  search is itself compared with trying every wiring of five wires.
+- That a saved job stays on the same wires. A digest for each house pins all of its 200 wirings, in
+  native code, and the page's JavaScript is compared with that on two of them. Each house's toolbox is
+  pinned too, and a test opens a save in the first version's format.
+- How many tags are said to be wrong, which reason a refusal gives, the bulbs, the coach, the
+  browser's storage, two tabs at once, which move each control makes, and what the page draws.
 
 Nobody has listened to the sounds: a test only shows that the page works with them on. The advice in
 the hints isn't tested.
