@@ -6,6 +6,9 @@ import ./job { Job, Move, are_right }
 
 pub data Attempt is Json { seed: Seed, moves: List<Move> = [] }
 
+// A job as the player saw it. Tabs share one save, which may have moved on since.
+pub data Snapshot { house: House, attempt: Attempt }
+
 pub data Score is Json { climbs: Size, target: Size }
 
 pub fn Score.bulbs(self) -> Int {
@@ -33,6 +36,8 @@ pub fn Progress.attempt(self) -> Attempt {
   @attempts.get(@house) else Attempt { seed: @first_seed }
 }
 
+pub fn Progress.snapshot(self) -> Snapshot { Snapshot { house: @house, attempt: @attempt() } }
+
 pub fn Progress.job(self) -> Job { @house.job(@attempt().seed).after(@attempt().moves) }
 
 // The player stays in the same house, and every other one keeps its job and its score.
@@ -45,9 +50,21 @@ pub spec fn keeps_other_houses(before: Progress, after: Progress) -> Bool {
   }
 }
 
-// Makes a move in the current house, and records the score if that lights it.
-pub fn Progress.make(edit self, move: Move, target: Size) {
+// No job or score changes unless the player was looking at that job, with all that was done in it.
+pub spec fn keeps_unseen_work(before: Progress, seen: Snapshot, after: Progress) -> Bool {
+  every house: House {
+    attempt = before.attempts.get(house) else Attempt { seed: before.first_seed }
+    if house != seen.house or attempt != seen.attempt {
+      after.attempts.get(house) == before.attempts.get(house)
+        and after.bests.get(house) == before.bests.get(house)
+    }
+  }
+}
+
+// Makes a move in the job that was seen, and records the score if that lights it.
+pub fn Progress.make(edit self, seen: Snapshot, move: Move, target: Size) {
   claim if fails { identical(self, old self) }
+  claim keeps_unseen_work(old self, seen, self)
 
   // A best score is never lost, or replaced by a worse one.
   claim every house, best in old @bests {
@@ -87,8 +104,9 @@ pub fn Progress.make(edit self, move: Move, target: Size) {
   @bests[@house] = Score { climbs: job.climbs(), target }
 }
 
-// Starts the current house again, with its next wiring.
-pub fn Progress.rewire(edit self) {
+// Throws away the job that was seen, and starts its house again with the next wiring.
+pub fn Progress.rewire(edit self, seen: Snapshot) {
+  claim keeps_unseen_work(old self, seen, self)
   claim identical(@bests, old @bests)
   claim @attempt().moves.is_empty() and @attempt().seed != old @attempt().seed
   claim keeps_other_houses(old self, self)

@@ -1,17 +1,17 @@
 expect [1, 2, 3, 4, 5].map(climbs => Score { climbs, target: 2 }.bulbs()) == [3, 3, 2, 2, 1]
 
 fn Progress.finish_in(edit self, climbs: Int) {
-  for _ in 0..climbs { @make(:climb, 2) }
+  for _ in 0..climbs { @make(@snapshot(), :climb, 2) }
   wiring = @house.wiring(@attempt().seed)
-  for cellar, attic in wiring.attic_places { @make(:tag(cellar, attic), 2) }
-  @make(:switch_on, 2)
+  for cellar, attic in wiring.attic_places { @make(@snapshot(), :tag(cellar, attic), 2) }
+  @make(@snapshot(), :switch_on, 2)
 }
 
 test "the best of several attempts is kept, and each has the next wiring" {
   var progress = Progress { first_seed: wirings_per_house - 1 }
   for climbs in [5, 3, 4] {
     progress.finish_in(climbs)
-    progress.rewire()
+    progress.rewire(progress.snapshot())
   }
 
   expect progress.bests.get(:cottage) == Score { climbs: 3, target: 2 }
@@ -20,7 +20,7 @@ test "the best of several attempts is kept, and each has the next wiring" {
 
 test "each house keeps its own job" {
   var progress = Progress { first_seed: 0 }
-  progress.make(:climb, 2)
+  progress.make(progress.snapshot(), :climb, 2)
   progress.house = :inn
   expect progress.job().climbs() == 0
   progress.house = :cottage
@@ -29,8 +29,8 @@ test "each house keeps its own job" {
 
 test "a blown fuse records no score, and counts in the one that follows" {
   var progress = Progress { first_seed: 0 }
-  for place in 0..6 { progress.make(:tag(place, place), 2) }
-  progress.make(:switch_on, 2)
+  for place in 0..6 { progress.make(progress.snapshot(), :tag(place, place), 2) }
+  progress.make(progress.snapshot(), :switch_on, 2)
   expect progress.bests.size == 0
 
   progress.finish_in(1)

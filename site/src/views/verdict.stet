@@ -23,7 +23,9 @@ pub view Verdict(job: Job) {
       }
     }
     <div class="buttons">
-      <button on.click={game.rewire()}><Icon name={icons.shuffle}/>"Play again"</button>
+      <button on.click={game.rewire(game.snapshot)}>
+        <Icon name={icons.shuffle}/>"Play again"
+      </button>
       if game.house.next() is some(next) {
         <button class="primary" on.click={game.visit(next)}>
           "Next house"<Icon name={icons.arrow_right}/>

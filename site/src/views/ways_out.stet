@@ -18,22 +18,24 @@ pub view WaysOut() {
 }
 
 fn start_over() {
+  seen = copy game.snapshot
   if await agrees(
     "Start this house over?",
     "Your notes and tags go, and the wires are shuffled.",
     "Rewire",
   ) {
-    game.rewire()
+    game.rewire(seen)
   }
 }
 
 // An unfinished house is rewired before the plan is shown, so that a reload can't keep the answer.
 fn watch() {
   if game.job.is_lit { return replay.start(game.plan) }
+  seen = copy game.snapshot
   detail = "That gives away the answer, so you'll start over afterward, with the wires shuffled."
   if not await agrees("Watch her do this house?", detail, "Watch") { return }
   plan = copy game.plan
-  game.rewire()
+  game.rewire(seen)
   replay.start(plan)
 }
 
