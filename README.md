@@ -32,6 +32,8 @@ The brief left these open:
   A lucky guess can beat the target.
 - Each house has 200 wirings. Starting over moves to the next, and so does watching the electrician
   before you've finished.
+- All tabs share one game. If another tab has changed the job since you saw it, or since a question
+  was asked, your move or answer isn't carried out. The page says so, and catches up.
 
 ## The rules that it keeps
 
@@ -47,9 +49,9 @@ can't panic or hang, and none covers the page's handlers or what it draws.
 - A solder joins the chosen ends and the bundles that they're in, and a snip cuts the chosen ends
   loose. Neither makes or undoes any other joint, on either floor, and no other move changes a joint.
 - A solder is accepted exactly when the toolbox allows the bundles that it would leave. The only
-  other refusals are of a buzz or a tag on an end that doesn't exist, of switching on with tags that
-  are missing or have blown a fuse already, and of any move in a lit house. A refused move changes
-  nothing.
+  other refusals within a job are of a buzz or a tag on an end that doesn't exist, of switching on
+  with tags that are missing or have blown a fuse already, and of any move in a lit house. A refused
+  move changes nothing.
 - The notebook is true. A trip's soldered groups are the joints that were left behind. A heard group
   is exactly the ends that one of those reaches through sound wires, or a broken wire's end by itself.
   No end is listed twice in either, and the count of ends that aren't noted is right.
@@ -69,6 +71,9 @@ can't panic or hang, and none covers the page's handlers or what it draws.
   in the right target is only tested, and a score that's in the browser's storage is believed.
 - Each accepted move is added to the saved job, and replaying that gives the job as it was left.
   Starting over clears the moves and changes the seed.
+- A move or a fresh start names the job that the player saw. It's refused unless that's still the
+  current job, move for move, so it changes no other. That the page names the job that it showed is
+  only tested.
 
 **Checked each time that a house is opened**
 
@@ -103,10 +108,10 @@ the hints isn't tested.
 | state/ | The saved game, the tool in hand, the playback and the sounds |
 | views/ | The house and the panels beside it |
 
-Of Stet's parts, the page uses the look, icons, tabs, dialog and shortcuts. It leaves these:
+Of Stet's parts, the page uses the look, icons, tabs, dialog, toasts and shortcuts. It leaves these:
 
 - extra/data_table, since the marks are part of the drawing and have to stay under their wires, and
   the notebook has groups of any size rather than columns.
-- widgets/toasts and widgets/tooltips, since a reading has to stay in view without covering the ends.
+- widgets/tooltips, since a reading has to stay in view without covering the ends.
 - extra/undo, since soldering and tagging are free to change, and what a climb showed can't be unseen.
 - extra/zoomable, since the whole house fits a phone's width.

@@ -15,4 +15,7 @@ aside { display: grid; grid-template-columns: minmax(0, 1fr); gap: 0.9rem }
   header { padding: 0.25rem 0.5rem 0.6rem }
   main { display: flex; flex-direction: column; align-items: stretch; gap: 0.6rem }
   aside { display: contents }
+
+  /* The tools stay at the foot of the window, so toasts go at its top. */
+  .notices { --toasts-inset: 0.5rem 0.5rem auto auto }
 }

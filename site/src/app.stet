@@ -1,6 +1,7 @@
 import icons { Icon }
 import widgets/dialog
 import widgets/tabs
+import widgets/toasts
 import ./state/bench
 import ./state/game
 import ./state/keys
@@ -31,6 +32,7 @@ view Page() {
       <main><Scene key={game.house} house={game.house} job={@job}/><Sidebar/></main>
     </tabs.Panel>
     <dialog.ConfirmDialog/>
+    <toasts.ToastList class="notices"/>
   </div>
 }
 

@@ -1,5 +1,7 @@
-import test_tabs { css }
-import ./player { figures, go_to, knots, marks, open_save, tags }
+import test_tabs { css, open_tab }
+import ./player {
+  climb, figures, go_to, knots, light_cottage, marks, open_house, open_save, solder, tags,
+}
 import ./rules/houses { House }
 
 with test_tabs
@@ -37,4 +39,19 @@ test "the page deals the same wires as the code that's pinned" {
   attempt = "[\"{house.name}\",\{\"seed\":{seed},\"moves\":[{moves}\"switch_on\"]}]"
   tab = open_save("\{\"first_seed\":0,\"house\":\"{house.name}\",\"attempts\":[{attempt}]}")
   expect tab.is_visible("The {house.title}") and tab.is_visible("Lit in 0 climbs!")
+}
+
+test "play goes on when nothing can be saved, though the saved job is then another" {
+  tab = open_house("cottage")
+  tab.set_storage_full(true)
+  climb(tab)
+  light_cottage(tab)
+  expect tab.is_visible("Lit in 1 climb!")
+  expect tab.has_text(css("body"), "Your changes couldn't be saved on this device.")
+}
+
+test "the first move counts when nothing is saved yet, in either of two tabs" {
+  tabs = [open_tab("/"), open_tab("/")]
+  solder(tabs[each(0, 1)], ["1 2"])
+  for tab in tabs { expect knots(tab, "cellar") == ["Snip 1 and 2"] }
 }

@@ -34,6 +34,7 @@ test "a climb in one house isn't charged to another, and the next one counts" {
   unheard_by(tab, other => go_to(other, "Inn"))
   climb(tab)
   expect tab.is_visible("The Inn") and figures(tab) == ["0", "2", "0/15"]
+  expect tab.has_text(css("body"), "That wasn't done, since another tab has changed the game.")
   climb(tab)
   expect figures(tab) == ["1", "2", "0/15"]
 }

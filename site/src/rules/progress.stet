@@ -9,6 +9,9 @@ pub data Attempt is Json { seed: Seed, moves: List<Move> = [] }
 // A job as the player saw it. Tabs share one save, which may have moved on since.
 pub data Snapshot { house: House, attempt: Attempt }
 
+// The saved job is no longer the one that the player saw.
+pub type Outdated {}
+
 pub data Score is Json { climbs: Size, target: Size }
 
 pub fn Score.bulbs(self) -> Int {
@@ -73,13 +76,13 @@ pub fn Progress.make(edit self, seen: Snapshot, move: Move, target: Size) {
 
   // The move is saved, so that the job that's rebuilt is the one that it left.
   spec done = old @job().after_one(move)
-  claim succeeds == old @job().allows(move)
+  claim succeeds == (seen == old @snapshot() and old @job().allows(move))
   claim if succeeds {
     @attempt().seed == old @attempt().seed
       and identical(@attempt().moves[..], old @attempt().moves + [move])
   }
 
-  claim if @job() returns rebuilt { identical(rebuilt, done) }
+  claim if seen == old @snapshot() and @job() returns rebuilt { identical(rebuilt, done) }
   claim keeps_other_houses(old self, self)
 
   // A score is recorded exactly when the move lights the house, for the first time or in fewer
@@ -96,6 +99,7 @@ pub fn Progress.make(edit self, seen: Snapshot, move: Move, target: Size) {
     move == :switch_on and old are_right(@job().tags, @house.wiring(@attempt().seed))
   }
 
+  if seen != @snapshot() { fail Outdated {} }
   var job = @job()
   job.apply(move)
   @attempts.get_or_insert(@house, Attempt { seed: @first_seed }).moves.push(move)
@@ -108,8 +112,14 @@ pub fn Progress.make(edit self, seen: Snapshot, move: Move, target: Size) {
 pub fn Progress.rewire(edit self, seen: Snapshot) {
   claim keeps_unseen_work(old self, seen, self)
   claim identical(@bests, old @bests)
-  claim @attempt().moves.is_empty() and @attempt().seed != old @attempt().seed
+  claim succeeds == (seen == old @snapshot())
+  claim if fails { identical(self, old self) }
+  claim if succeeds {
+    @attempt().moves.is_empty() and @attempt().seed != old @attempt().seed
+  }
+
   claim keeps_other_houses(old self, self)
 
+  if seen != @snapshot() { fail Outdated {} }
   @attempts[@house] = Attempt { seed: (@attempt().seed + 1) % wirings_per_house }
 }

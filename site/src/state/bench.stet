@@ -64,8 +64,7 @@ pub fn touch(end: End) {
 
 // The reading is noted before the probe sets off, so nothing is lost if it's interrupted.
 fn buzz(end: End) {
-  make(:buzz(end.place))
-  buzzer.sweep(game.job, end.place)
+  if make(:buzz(end.place)) { buzzer.sweep(game.job, end.place) }
 }
 
 fn pick(end: End) {
@@ -90,8 +89,8 @@ pub fn untag(end: End) {
 }
 
 pub fn switch_on() {
-  make(:switch_on)
-  if game.job.is_lit { sound.fanfare() } else if @refusal is none { sound.blown_fuse() }
+  if not make(:switch_on) { return }
+  if game.job.is_lit { sound.fanfare() } else { sound.blown_fuse() }
 }
 
 pub fn solder() {
@@ -109,17 +108,18 @@ pub fn snip() {
 pub action climb() {
   skip if running
 
-  make(:climb)
-  sound.footsteps()
+  if make(:climb) { sound.footsteps() }
   await sleep(time_on_stairs)
 }
 
-// If the move is refused, the ends stay picked, so that the player can put it right.
-pub fn make(move: Move) {
-  game.make(move) catch refused {
+// Returns whether the move was made. If the rules refuse it, the ends stay picked, so that the
+// player can put it right.
+pub fn make(move: Move) -> ignorable Bool {
+  is_made = game.make(move) catch refused {
     @refusal = refused
-    return
+    return false
   }
 
   let_go()
+  is_made
 }

@@ -17,13 +17,11 @@ pub view WaysOut() {
   </div>
 }
 
+// An answer is about the job as it was when the question was asked.
 fn start_over() {
   seen = copy game.snapshot
-  if await agrees(
-    "Start this house over?",
-    "Your notes and tags go, and the wires are shuffled.",
-    "Rewire",
-  ) {
+  detail = "Your notes and tags go, and the wires are shuffled."
+  if await dialog.confirm("Start this house over?", detail: detail, accept: "Rewire") {
     game.rewire(seen)
   }
 }
@@ -32,16 +30,11 @@ fn start_over() {
 fn watch() {
   if game.job.is_lit { return replay.start(game.plan) }
   seen = copy game.snapshot
-  detail = "That gives away the answer, so you'll start over afterward, with the wires shuffled."
-  if not await agrees("Watch her do this house?", detail, "Watch") { return }
   plan = copy game.plan
-  game.rewire(seen)
-  replay.start(plan)
-}
+  detail = "That gives away the answer, so you'll start over afterward, with the wires shuffled."
+  if not await dialog.confirm("Watch her do this house?", detail: detail, accept: "Watch") {
+    return
+  }
 
-// The answer doesn't count if another tab has moved on to a different house meanwhile.
-fn agrees(question: Str, detail: Str, accept: Str) -> Bool {
-  house = game.house
-  is_accepted = await dialog.confirm(question, detail: detail, accept: accept)
-  is_accepted and game.house == house
+  if game.rewire(seen) { replay.start(plan) }
 }
