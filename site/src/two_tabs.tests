@@ -1,6 +1,11 @@
 // A tab can be behind the saved game: it may have been frozen, or have had a question open.
+import json
 import test_tabs { BrowserTab, css, open_blank_tab, open_tab }
-import ./player { climb, figures, go_to, knots, light_cottage, open_house, press_ends, solder }
+import ./player {
+  climb, figures, go_to, knots, light_cottage, open_house, press_ends, readout, solder,
+}
+import ./rules/job { Move }
+import ./rules/progress { Progress }
 
 with test_tabs
 
@@ -13,6 +18,13 @@ fn unheard_by(tab: BrowserTab, steps: fn(BrowserTab)) {
   other.visit("/")
   steps(other)
   tab.store(:local, "cellar-to-attic", saved(other), is_heard: false)
+}
+
+// Tells the tab of a whole job in the cottage in one go, as when it wakes after being frozen.
+fn hear_at_once(tab: BrowserTab, moves: [Move]) {
+  var progress = Progress(0)
+  for move in moves { progress.make(progress.snapshot(), move, 2) }
+  tab.store(:local, "cellar-to-attic", json.encode(progress))
 }
 
 test "playing a lit house again doesn't wipe the job that another tab has gone on to" {
@@ -65,4 +77,15 @@ test "a question about one job can't wipe the next in the same house" {
 
   tab.click(answer)
   expect figures(other) == ["1", "2", "0/6"] and tab.is_visible("Climb down")
+}
+
+test "a silence doesn't outlast a joint that another tab makes on the other floor" {
+  tab = open_house("cottage")
+  tab.click("Buzzer")
+  press_ends(tab, "2")
+  expect readout(tab) == "Silence. Nothing here is connected to 2."
+
+  // The wires are 2–C and 3–B.
+  hear_at_once(tab, [:climb, :solder([1, 2]), :climb])
+  expect readout(tab).starts_with("Pick an end in the cellar.")
 }
