@@ -1,9 +1,11 @@
 // A tab can be behind the saved game: it may have been frozen, or have had a question open.
 import json
-import test_tabs { BrowserTab, css, open_blank_tab, open_tab }
+import test_tabs { BrowserTab, css, open_blank_tab, open_tab, wait }
 import ./player {
   climb, figures, go_to, knots, light_cottage, open_house, press_ends, readout, solder,
 }
+import ./rules/ends { End }
+import ./rules/houses { House }
 import ./rules/job { Move }
 import ./rules/progress { Progress }
 
@@ -88,4 +90,24 @@ test "a silence doesn't outlast a joint that another tab makes on the other floo
   // The wires are 2–C and 3–B.
   hear_at_once(tab, [:climb, :solder([1, 2]), :climb])
   expect readout(tab).starts_with("Pick an end in the cellar.")
+}
+
+test "any reading that's still shown is true, whatever another tab does on either floor" {
+  var moves: List<Move> = [:climb, :solder([2, 4]), :climb, :buzz(1)]
+  tab = open_house("cottage")
+  hear_at_once(tab, moves)
+  tab.click("Buzzer")
+  press_ends(tab, "2")
+  wait(1s)
+  expect tab.texts(css(".clipped, .buzzing")) == ["1", "2"]
+
+  changes: List<Move> = [:buzz(0), :solder([1, 2]), :snip([2])]
+  moves.push(each(changes))
+  for _ in 0..each(0..=2) { moves.extend([each(changes), :climb]) }
+  hear_at_once(tab, moves)
+
+  job = House.cottage.job(0).after(moves)
+  glowing = tab.texts(css(".clipped, .buzzing"))
+  expect glowing.is_empty()
+    or glowing == job.buzzing(1).map(place => End { floor: job.floor(), place }.name())
 }
