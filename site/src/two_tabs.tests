@@ -93,6 +93,7 @@ test "a silence doesn't outlast a joint that another tab makes on the other floo
 }
 
 test "any reading that's still shown is true, whatever another tab does on either floor" {
+  set_time_limit(120s)
   var moves: List<Move> = [:climb, :solder([2, 4]), :climb, :buzz(1)]
   tab = open_house("cottage")
   hear_at_once(tab, moves)

@@ -1,5 +1,5 @@
 // What the player has in hand. None of this is saved.
-import ../rules/ends { End, places }
+import ../rules/ends { End, Floor, places }
 import ../rules/job { Move, Refusal }
 import ./buzzer
 import ./game
@@ -22,7 +22,7 @@ pub var pointed_at: End? = none
 pub live is_at_work = not game.job.is_lit and replay.showing is none
 
 live floor = game.job.floor()
-live joints = game.job.joints(@floor)
+live joints = Floor.all.map(either => game.job.joints(either))
 
 // This also runs when another tab moves the player.
 task arrive {
@@ -31,7 +31,7 @@ task arrive {
   take_up(if game.job.trips.is_empty() { :iron } else { :buzzer })
 }
 
-// A reading is out of date once the joints change, whichever tab changed them.
+// A reading is out of date once either floor's joints change, whichever tab changed them.
 task unclip {
   restart on @joints
 
