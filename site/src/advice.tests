@@ -51,3 +51,18 @@ test "hints come one at a time, and asking in one house doesn't spoil the next" 
   go_to(tab, "Inn")
   expect advice(tab) == ""
 }
+
+test "the coach has a stray joint snipped, since soldering over it would merge the bundles" {
+  tab = open_house("cottage")
+  solder(tab, ["2 3", "4 5 6"])
+  climb(tab)
+  press_ends(tab, "A B E")
+  tab.click("Iron")
+  solder(tab, ["B C"])
+  expect advice(tab).starts_with("The bundle of B and C is in the way")
+
+  // Part of a bundle that the coach wants isn't in the way.
+  tab.click("Snip B and C")
+  solder(tab, ["A B"])
+  expect advice(tab).ends_with("solder A, B and E together, and then C and D.")
+}
