@@ -24,6 +24,7 @@ pub fn advice(job: Job) -> Text {
   }
 
   if trip.heard.sorted_by(group => group.size) is [[lone], [a, b], [c, d, _]] {
+    if snipping_advice(job, [[lone, a, c], [b, d]]) is some(words) { return words }
     return "Ends with the same mark are still alike. Take the iron and part them: solder {names(floor, [lone, a, c].sorted())} together, and then {names(floor, [b, d].sorted())}."
   }
 
@@ -35,7 +36,15 @@ fn opening_advice(job: Job) -> Text {
     return "One, two and three: you'll know those groups by their sizes upstairs. Climb up."
   }
 
+  if snipping_advice(job, [[1, 2], [3, 4, 5]]) is some(words) { return words }
   "The wires all look alike, but bundles of different sizes don't. Solder 2 and 3 together, and then 4, 5 and 6. Leave 1 loose."
+}
+
+// The iron only adds to a bundle, so one that isn't part of a wanted bundle has to go first.
+fn snipping_advice(job: Job, wanted: [Group]) -> Text? {
+  stray = try job.joints(job.floor()).bundles
+    .first_where(bundle => not wanted.any(group => bundle.all(place => group.has(place))))
+  "The bundle of {names(job.floor(), stray)} is in the way of the usual plan. Press its knot to snip it, unless you have a plan of your own."
 }
 
 // Whether each end on this floor would have its own marks, if these bundles added one more.
