@@ -95,3 +95,11 @@ test "the sound can be turned on, which is remembered, and the buzzer works with
   wait(1s)
   expect tab.is_visible("Turn sound off") and tab.texts(css(".buzzing")) == ["C"]
 }
+
+test "a player who tries the buzzer on their opening bundles isn't told to snip them" {
+  tab = open_house("cottage")
+  solder(tab, ["2 3", "4 5 6"])
+  tab.click("Buzzer")
+  press_ends(tab, "2")
+  expect readout(tab) == "Bzzz! 2 is connected to 3."
+}
