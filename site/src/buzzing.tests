@@ -103,3 +103,20 @@ test "a player who tries the buzzer on their opening bundles isn't told to snip 
   press_ends(tab, "2")
   expect readout(tab) == "Bzzz! 2 is connected to 3."
 }
+
+test "the buzzer says to snip just when that would get an end noted" {
+  tab = open_house("cottage")
+  for _ in 0..each(0..=2) { climb(tab) }
+  (bundle, clips) = if tab.is_enabled("End 1") { ("1 2", ["1", "3"]) } else { ("A B", ["A", "C"]) }
+  clip = each(clips)
+  tab.click("Iron")
+  solder(tab, [bundle])
+  tab.click("Buzzer")
+  press_ends(tab, clip)
+  says_to_snip = readout(tab).contains("Snip them first")
+  unknown = tab.count(css(".mark.unknown"))
+
+  tab.click("Snip all")
+  press_ends(tab, clip)
+  expect says_to_snip == (tab.count(css(".mark.unknown")) < unknown)
+}
