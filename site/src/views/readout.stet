@@ -46,7 +46,10 @@ fn describe(reading: Reading, job: Job) -> Text {
   }
 
   heard = "Bzzz! {clip.name()} is connected to {names(clip.floor, others)}."
-  if reading.buzzing.any(place => job.joints(clip.floor).holds(place)) {
+  is_soldered_here = reading.buzzing.any(place => job.joints(clip.floor).holds(place))
+
+  // There's nothing to note until the first climb.
+  if is_soldered_here and not job.trips.is_empty() {
     "{heard} That isn't noted, since some are soldered right here. Snip them first."
   } else {
     heard
