@@ -1,0 +1,93 @@
+// A player here does just what a house's hints say, and makes every other choice at random. So if a
+// hint changes, change its player too.
+import random
+import ../electrician/auditor { labelings }
+import ../electrician/plan { Plan }
+import ../rules/ends { End, places }
+import ../rules/houses { Seed }
+import ../rules/job { Job, Move }
+import ../rules/joints { Group }
+
+table opening_sizes(house: House) -> List<Int> {
+  :school => [4, 6]
+  else    => [3, 4, 4, 4]
+}
+
+// Returns none if the random choices have gone against a hint.
+fn next_bundles(house: House, job: Job, edit rng: random.Rng) -> List<Group>? {
+  match house {
+    :school => school_bundles(job, edit rng)
+    else => manor_bundles(job.trips[0].heard, edit rng)
+  }
+}
+
+fn school_bundles(job: Job, edit rng: random.Rng) -> List<Group>? {
+  piles = spread(alike(job), 3, edit rng)
+  if piles[1].size - piles[0].size >= 2 { piles[..2].list() } else { none }
+}
+
+fn manor_bundles(heard: [Group], edit rng: random.Rng) -> List<Group>? {
+  groups = heard.filter(group => group.size > 1)
+  bundles = spread(groups, 4 + rng.below(3), edit rng).filter(pile => pile.size > 1)
+  mixes = bundles.map(bundle => groups.filter(group => group.any(place => bundle.has(place))))
+  if Set.of(mixes).size == mixes.size { bundles } else { none }
+}
+
+// Returns the sets of ends on this floor that have the same marks.
+fn alike(job: Job) -> List<Group> {
+  var by_marks = Map<List<Int?>, Group>()
+  for place in 0..job.wires() {
+    marks = job.trips.map(trip => trip.group_of(End { floor: job.floor(), place })?.size)
+    by_marks.get_or_insert(marks, []).push(place)
+  }
+
+  by_marks.values()
+}
+
+// Spreads each set evenly over some piles.
+fn spread(sets: [Group], pile_count: Size, edit rng: random.Rng) -> List<Group> {
+  var piles = List.filled(pile_count, List<Int>()), order = places(pile_count)
+  for set in sets {
+    rng.shuffle(edit order)
+    for turn, place in set { piles[order[turn % pile_count]].push(place) }
+  }
+
+  piles
+}
+
+fn after_trip(job: Job, bundles: [Group]) -> Job {
+  job
+    .after(bundles.map(bundle => Move.solder(bundle)))
+    .after([:climb, :snip(places(job.wires()))])
+    .after(places(job.wires()).map(place => Move.buzz(place)))
+}
+
+// Whether the hints can be followed, and leave just one labeling after the target number of climbs.
+fn do_hints_work(house: House, seed: Seed, edit rng: random.Rng) -> Bool {
+  var opening = List<Group>(), from = 0
+  for size in opening_sizes(house) {
+    opening.push(places(house.wires)[from..from + size])
+    from += size
+  }
+
+  var job = after_trip(house.job(seed), opening)
+  target = Plan(house, seed).target
+  for _ in 0..5000 {
+    if next_bundles(house, job, edit rng) is some(bundles) { job = after_trip(job, bundles) }
+    if job.climbs() == target {
+      return labelings(job.trips, house.wires, house.has_break, 2).size == 1
+    }
+  }
+
+  false
+}
+
+test "following the school's hints meets its target" {
+  var rng = random.new(0)
+  expect places(10).filter(seed => not do_hints_work(:school, seed, edit rng)) == []
+}
+
+test "following the manor's hints meets its target" {
+  var rng = random.new(0)
+  expect places(10).filter(seed => not do_hints_work(:manor, seed, edit rng)) == []
+}
