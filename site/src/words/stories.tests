@@ -4,26 +4,52 @@ import random
 import ../electrician/auditor { labelings }
 import ../electrician/plan { Plan }
 import ../rules/ends { End, places }
-import ../rules/houses { Seed }
+import ../rules/houses { Seed, wirings_per_house }
 import ../rules/job { Job, Move }
 import ../rules/joints { Group }
 
 table opening_sizes(house: House) -> List<Int> {
-  :school => [4, 6]
-  else    => [3, 4, 4, 4]
+  :cottage           => [2, 3]
+  :townhouse         => [2, 3, 4, 5]
+  :bakery or :school => [4, 6]
+  :inn               => [2, 2, 2, 2, 2, 2, 2]
+  :mill              => [8]
+  :manor             => [3, 4, 4, 4]
 }
 
 // Returns none if the random choices have gone against a hint.
 fn next_bundles(house: House, job: Job, edit rng: random.Rng) -> List<Group>? {
+  var heard = copy job.trips[0].heard
+  rng.shuffle(edit heard)
+  for edit group in heard { rng.shuffle(edit group) }
   match house {
+    :cottage | :townhouse => places(5).map(turn => heard.filter_map(group => group.get(turn)))
+    :bakery => bakery_bundles(job, edit rng)
+    :inn => inn_bundles(heard)
     :school => school_bundles(job, edit rng)
-    else => manor_bundles(job.trips[0].heard, edit rng)
+    :mill => mill_bundles(job, edit rng)
+    :manor => manor_bundles(heard, edit rng)
   }
+}
+
+fn bakery_bundles(job: Job, edit rng: random.Rng) -> List<Group>? {
+  piles = spread(alike(job), 3, edit rng)
+  if 2 <= piles[0].size < piles[1].size { piles[..2].list() } else { none }
+}
+
+fn inn_bundles(heard: [Group]) -> List<Group> {
+  heard.sorted_by(group => group.size).flat_map(group => group).chunks(2).map(link => link.list())
 }
 
 fn school_bundles(job: Job, edit rng: random.Rng) -> List<Group>? {
   piles = spread(alike(job), 3, edit rng)
   if piles[1].size - piles[0].size >= 2 { piles[..2].list() } else { none }
+}
+
+fn mill_bundles(job: Job, edit rng: random.Rng) -> List<Group> {
+  var sets = alike(job)
+  for edit set in sets { rng.shuffle(edit set) }
+  [sets.flat_map(set => set[..set.size.ceil_div(2)].list())]
 }
 
 fn manor_bundles(heard: [Group], edit rng: random.Rng) -> List<Group>? {
@@ -90,4 +116,11 @@ test "following the school's hints meets its target" {
 test "following the manor's hints meets its target" {
   var rng = random.new(0)
   expect places(10).filter(seed => not do_hints_work(:manor, seed, edit rng)) == []
+}
+
+test "following a house's hints meets its target, on every wiring" {
+  set_time_limit(5m)
+  house = each(House.all.filter(hinted => not hints(hinted).is_empty()))
+  var rng = random.new(0)
+  expect places(wirings_per_house).count(seed => not do_hints_work(house, seed, edit rng)) == 0
 }
