@@ -28,8 +28,9 @@ pub fn hints(house: House) -> List<Text> {
       "In the attic, solder the silent end to one end of a pair, that pair's other end to the next pair, and so on. Then go down and follow the chain in your notebook.",
     ]
     :school => [
-      "A bundle that's heard one short has the broken wire in it. Make your bundles differ by two or more, so that you still know which is which.",
-      "Start with 4 and 6, and go on as in the bakery. The broken wire is always heard as a 1, even when its far end is in a bundle.",
+      "A bundle that's heard one short has the broken wire in it. Give each bundle at least three ends, and make them differ by two or more, so that you still know which is which.",
+      "Start with 4 and 6, and go on as in the bakery. If your attic bundles come out equal, move an end from one to the other.",
+      "The broken wire is always heard as a 1, even when its far end is in a bundle. So on the last trip, spread each set whose first mark is 1 over the two bundles, and leave only a third end loose.",
     ]
     :mill => [
       "Each trip asks every wire one question: in the bundle, or not? Four answers make 16 patterns.",
@@ -37,7 +38,8 @@ pub fn hints(house: House) -> List<Text> {
     ]
     :manor => [
       "If every end is in a bundle of three or more, only the broken wire is silent.",
-      "Start with 3, 4, 4 and 4. Upstairs, make bundles that each take one end from a different mix of groups. Groups of one size are told apart by the bundles that they reach.",
+      "Start with 3, 4, 4 and 4. Upstairs, make bundles that each take one end from a different mix of groups. Leave the silent end out.",
+      "No two groups should reach the same sizes of bundle, or you may not know which is which. A group of four may leave one end loose, but in a smaller group that could be mistaken for the broken wire.",
     ]
   }
 }

@@ -42,8 +42,22 @@ fn inn_bundles(heard: [Group]) -> List<Group> {
 }
 
 fn school_bundles(job: Job, edit rng: random.Rng) -> List<Group>? {
-  piles = spread(alike(job), 3, edit rng)
-  if piles[1].size - piles[0].size >= 2 { piles[..2].list() } else { none }
+  sets = alike(job)
+  var piles = spread(sets, 3, edit rng)
+  if job.floor() == :attic and piles[0].size == piles[1].size {
+    moved = try piles[0].pop()
+    piles[1].push(moved)
+  }
+
+  // Of the ends that were loose on the first trip, only the third of a set is loose on the last.
+  if job.floor() == :cellar {
+    for set in sets {
+      was_loose = job.trips[0].soldered.has([set[0]])
+      if was_loose and set.size < 3 and set.any(place => piles[2].has(place)) { return none }
+    }
+  }
+
+  if 3 <= piles[0].size <= piles[1].size - 2 { piles[..2].list() } else { none }
 }
 
 fn mill_bundles(job: Job, edit rng: random.Rng) -> List<Group> {
@@ -56,7 +70,19 @@ fn manor_bundles(heard: [Group], edit rng: random.Rng) -> List<Group>? {
   groups = heard.filter(group => group.size > 1)
   bundles = spread(groups, 4 + rng.below(3), edit rng).filter(pile => pile.size > 1)
   mixes = bundles.map(bundle => groups.filter(group => group.any(place => bundle.has(place))))
-  if Set.of(mixes).size == mixes.size { bundles } else { none }
+  if Set.of(mixes).size < mixes.size { return none }
+
+  // These are the sizes of the bundles that each group reaches.
+  reaches = groups.map(
+    group => group
+      .filter_map(place => bundles.first_where(bundle => bundle.has(place))?.size)
+      .sorted()
+  )
+  for index, group in groups {
+    if group.size - reaches[index].size > Int(group.size == 4) { return none }
+  }
+
+  if Set.of(reaches).size == reaches.size { bundles } else { none }
 }
 
 // Returns the sets of ends on this floor that have the same marks.
