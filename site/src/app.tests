@@ -74,3 +74,13 @@ test "a phone shows every house and every end, with the tools below them" {
     expect end.width > 20.0 and not end.overlaps(toolbox)
   }
 }
+
+test "in a small window, the end that has the focus isn't hidden behind the tools" {
+  set_time_limit(120s)
+  tab = open_house("mill")
+  tab.resize(360, 600)
+  tab.press_in("Iron", "shift+tab")
+  tab.press("shift+tab")
+  expect tab.is_focused("End 15")
+  expect not tab.bounding_box("End 15").overlaps(tab.bounding_box(css(".toolbox")))
+}
