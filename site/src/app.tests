@@ -1,5 +1,5 @@
 import test_tabs { css, open_tab }
-import ./player { figures, go_to, knots, open_house, press_ends, readout }
+import ./player { figures, go_to, knots, open_house, press_ends, readout, solder }
 
 with test_tabs
 
@@ -83,4 +83,22 @@ test "in a small window, the end that has the focus isn't hidden behind the tool
   tab.press("shift+tab")
   expect tab.is_focused("End 15")
   expect not tab.bounding_box("End 15").overlaps(tab.bounding_box(css(".toolbox")))
+}
+
+test "each control in the house is in sight when Tab reaches it, in a window of any shape" {
+  set_time_limit(120s)
+  (width, height) = each((360, 600), (640, 400), (900, 740), (1280, 600))
+  tab = open_house("cottage")
+  solder(tab, ["1 6"])
+  tab.click("Tags")
+  tab.resize(width, height)
+
+  // After the panel come twelve ends and a knot.
+  tab.press_in("How to play", "tab")
+  for _ in 0..13 {
+    tab.press("tab")
+    control = tab.bounding_box(css(".scene :focus"))
+    expect 0.0 <= control.y + control.height / 2.0 <= F64(height)
+    expect not control.overlaps(tab.bounding_box(css(".toolbox")))
+  }
 }
