@@ -51,4 +51,7 @@ dialog { border: 1px solid var(--line); background: var(--panel) }
 
 @media (width < 60rem) {
   .toolbox { position: sticky; bottom: 0.25rem; z-index: 1 }
+
+  /* A control that takes the focus is scrolled clear of the toolbox. */
+  .scene button { scroll-margin-bottom: 12rem }
 }
