@@ -50,3 +50,12 @@ test "each house has the toolbox that its saved moves were made with" {
   expect limits
     == [:unlimited, :unlimited, :clamps(2), :pairs_only, :clamps(2), :clamps(1), :unlimited]
 }
+
+// It's proved only that starting over changes the seed, and two seeds can deal the same wires.
+test "the answer to one wiring never lights the next" {
+  house = each(House.all)
+  for seed in 0..wirings_per_house {
+    next = (seed + 1) % wirings_per_house
+    expect house.wiring(next).attic_places != house.wiring(seed).attic_places
+  }
+}
