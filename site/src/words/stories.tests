@@ -134,16 +134,6 @@ fn do_hints_work(house: House, seed: Seed, edit rng: random.Rng) -> Bool {
   false
 }
 
-test "following the school's hints meets its target" {
-  var rng = random.new(0)
-  expect places(10).filter(seed => not do_hints_work(:school, seed, edit rng)) == []
-}
-
-test "following the manor's hints meets its target" {
-  var rng = random.new(0)
-  expect places(10).filter(seed => not do_hints_work(:manor, seed, edit rng)) == []
-}
-
 test "following a house's hints meets its target, on every wiring" {
   set_time_limit(5m)
   house = each(House.all.filter(hinted => not hints(hinted).is_empty()))
