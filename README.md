@@ -11,6 +11,20 @@ been tried only in Chromium. It needs Node 22.15 or later to build.
     stet prove          # proves the claims
     stet release        # writes the site to site/dist
 
+## Questions for the owner
+
+The brief doesn't settle these.
+
+- **Should saves be harder to lose?** One that can't be read starts a new game without a word, though
+  the browser keeps a copy. A browser that's killed can lose its last minute, and two tabs that save
+  within milliseconds can lose a move. The page could say so, or move to sturdier storage.
+- **Does it matter that an answer can be reused?** A wiring comes back after 200 fresh starts, and
+  sooner in the cottage, where only 175 of them differ. With storage full, a reload after watching
+  the electrician brings her wiring back. Ruling that out would mean saving which have been seen.
+- **Should each tab have its own house?** Today, choosing one moves every tab there.
+- **Should a snip keep the picked ends?** Today it lets go of them, even if it's made to free a
+  clamp for them, or the X key finds nothing to snip.
+
 ## How to play
 
 1. With the **iron**, pick some ends and solder them into a bundle. Press a knot to snip it.
@@ -77,10 +91,10 @@ can't panic or hang, and none covers the page's handlers or what it draws.
 
 **Checked each time that a house is opened**
 
-- The target is the number of climbs in a list of moves that lights this very wiring. The electrician
-  finds the moves by playing, with no access to the wiring. They're then made again on a fresh copy of
-  the house, and it's proved that a plan can't exist unless that lit it in the target number. If it
-  didn't, the page would panic.
+- The target is the number of climbs in a list of moves that lights this very wiring. The
+  electrician's moves are made again on a fresh copy of the house, and it's proved that a plan can't
+  exist unless that lit it in the target number. If it didn't, the page would panic. That she works
+  from her notebook, and doesn't peek or guess, is only tested.
 
 **Only tested**
 
@@ -92,11 +106,15 @@ can't panic or hang, and none covers the page's handlers or what it draws.
 - That a saved job stays on the same wires. A digest for each house pins all of its 200 wirings, in
   native code, and the page's JavaScript is compared with that on two of them. Each house's toolbox is
   pinned too, and a test opens a save in the first version's format.
-- How many tags are said to be wrong, which reason a refusal gives, the bulbs, the coach, the
-  browser's storage, two tabs at once, which move each control makes, and what the page draws.
+- That starting over changes the wires, on all 1,400 wirings.
+- That following a house's hints leaves one labeling at the target, on each of its wirings, and that
+  obeying the coach lights the cottage from wherever a player has strayed. The hints' player was
+  written by hand from their words.
+- How many tags are said to be wrong, which reason a refusal gives, the bulbs, the browser's storage,
+  two tabs at once, that a reading goes when the joints change, which move each control makes, and
+  what the page draws.
 
-Nobody has listened to the sounds: a test only shows that the page works with them on. The advice in
-the hints isn't tested.
+Nobody has listened to the sounds: a test only shows that the page works with them on.
 
 ## The code
 
