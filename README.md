@@ -11,20 +11,6 @@ been tried only in Chromium. It needs Node 22.15 or later to build.
     stet prove          # proves the claims
     stet release        # writes the site to site/dist
 
-## Questions for the owner
-
-The brief doesn't settle these.
-
-- **Should saves be harder to lose?** One that can't be read starts a new game without a word, though
-  the browser keeps a copy. A browser that's killed can lose its last minute, and two tabs that save
-  within milliseconds can lose a move. The page could say so, or move to sturdier storage.
-- **Does it matter that an answer can be reused?** A wiring comes back after 200 fresh starts, and
-  sooner in the cottage, where only 175 of them differ. With storage full, a reload after watching
-  the electrician brings her wiring back. Ruling that out would mean saving which have been seen.
-- **Should each tab have its own house?** Today, choosing one moves every tab there.
-- **Should a snip keep the picked ends?** Today it lets go of them, even if it's made to free a
-  clamp for them, or the X key finds nothing to snip.
-
 ## How to play
 
 1. With the **iron**, pick some ends and solder them into a bundle. Press a knot to snip it.
@@ -48,6 +34,29 @@ The brief left these open:
   before you've finished.
 - All tabs share one game. If another tab has changed the job since you saw it, or since a question
   was asked, your move or answer isn't carried out. The page says so, and catches up.
+
+## What it shows
+
+The same goes while you watch the electrician.
+
+- Only an end that's connected to the clipped one looks as if it buzzed. The clipped end has a look
+  of its own, whether or not anything answers.
+- A mark gives its group's size. You can see which marks in a row belong together, and which wires
+  meet in a knot, without pointing at anything.
+- Where several groups share a size, nothing tells, or seems to tell, which heard group is which
+  soldered one. How the marks and the notebook look depends only on what you've soldered, heard and
+  tagged, and never on the hidden wiring.
+- The ends in a notebook group are plainly apart, for the eye and for a screen reader.
+- In a window 390 px wide, each end has at least 24 px to press, with its marks and tag in line.
+
+## Limits
+
+- A wiring may come round again, so an answer can be reused. That takes 200 fresh starts, or fewer in
+  the cottage, where only 175 of them differ. With storage full, a reload after watching the
+  electrician brings her wiring back.
+- All tabs share one house. Choosing one moves every tab there.
+- A browser that's killed can lose its last minute of play, and two tabs that save within
+  milliseconds can lose a move.
 
 ## The rules that it keeps
 
