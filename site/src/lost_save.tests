@@ -1,6 +1,6 @@
 // A player whose save can't be read is told so.
-import test_tabs { open_tab, wait }
-import ./player { figures, knots, open_save, solder }
+import test_tabs { css, open_tab, wait }
+import ./player { climb, figures, go_to, knots, open_house, open_save, press_ends, solder }
 
 with test_tabs
 
@@ -23,3 +23,47 @@ test "a save that was cut off is left alone, with a notice, until the first move
 }
 
 test "a first visit has no notice" { expect not open_tab("/").is_visible(notice) }
+
+const whole = cut_off + `get":2}]],"attempts":[["inn",{"seed":7,"moves":["climb"]}]]}`
+
+test "however a save is damaged, the player either has their game or is told" {
+  set_time_limit(120s)
+  var saves = List.filled_by(whole.size + 1, size => "{whole.first_bytes(size)}")
+  saves.extend(["null", "[]", `{}`])
+  for (part, damaged) in [("inn", "pub"), ("7", "200"), (`"climb"`, `"jump"`), (":2", ":-2")] {
+    saves.push(whole.replace(part, damaged))
+  }
+
+  saved = each(saves)
+  tab = open_save(saved)
+  has_game = tab.is_visible("The Inn") and figures(tab)[0] == "1"
+  expect has_game == (saved == whole) and tab.is_visible(notice) == not has_game
+  expect tab.stored(:local, "cellar-to-attic") == saved
+}
+
+test "a tab that never read the saved game says so, even if it only finds out as it saves" {
+  tab = open_tab("/")
+  tab.click("Turn sound off")
+  step = each("hear", "move", "visit", "start over")
+  tab.store(:local, "cellar-to-attic", cut_off, is_heard: step == "hear")
+  match step {
+    "move" => climb(tab)
+    "visit" => go_to(tab, "Mill")
+    "start over" => {
+      tab.click("Start over")
+      tab.click("Rewire")
+    }
+    else => {}
+  }
+
+  expect tab.is_visible(notice)
+}
+
+test "a tab that still has the game plays on with it, and doesn't say that a new one has begun" {
+  tab = open_house("inn")
+  climb(tab)
+  tab.store(:local, "cellar-to-attic", cut_off, is_heard: each(true, false))
+  expect not tab.is_visible(notice)
+  climb(tab)
+  expect figures(tab) == ["2", "2", "0/15"] and not tab.is_visible(notice)
+}
