@@ -34,6 +34,9 @@ The brief left these open:
   before you've finished.
 - All tabs share one game. If another tab has changed the job since you saw it, or since a question
   was asked, your move or answer isn't carried out. The page says so, and catches up.
+- If the save can't be read, a new game begins, and a notice says so until you dismiss it, make a move
+  or choose another house in that tab. Opening the page leaves the stored text alone, and the next
+  save keeps a copy under `cellar-to-attic.unread`. A tab that already has the game plays on with it.
 
 ## What it shows
 
@@ -119,6 +122,8 @@ can't panic or hang, and none covers the page's handlers or what it draws.
 - That following a house's hints leaves one labeling at the target, on each of its wirings, and that
   obeying the coach lights the cottage from wherever a player has strayed. The hints' player was
   written by hand from their words.
+- That a player is never put in a new game by an unreadable save without being told. A test cuts a
+  save off at every byte, spoils its fields, and spoils it under an open tab.
 - How many tags are said to be wrong, which reason a refusal gives, the bulbs, the browser's storage,
   two tabs at once, that a reading goes when the joints change, which move each control makes, and
   what the page draws.
@@ -140,5 +145,6 @@ Of Stet's parts, the page uses the look, icons, tabs, dialog, toasts and shortcu
 - extra/data_table, since the marks are part of the drawing and have to stay under their wires, and
   the notebook has groups of any size rather than columns.
 - widgets/tooltips, since a reading has to stay in view without covering the ends.
+- widgets/toasts for the notice of a lost save, since on a phone a toast that stays covers the houses.
 - extra/undo, since soldering and tagging are free to change, and what a climb showed can't be unseen.
 - extra/zoomable, since the whole house fits a phone's width.

@@ -28,6 +28,9 @@ body {
 
 dialog { border: 1px solid var(--line); background: var(--panel) }
 
+/* A control that takes the focus is scrolled clear of the notice of a lost save. */
+:root:has(.loss) .panel button { scroll-margin-top: 4.5rem }
+
 /* A line across a floor has a label by the stairs, and then a cell for each end (layout.stet). */
 .line { display: grid; grid-template-columns: 11% 88%; align-items: center }
 .cells { display: grid; grid-auto-flow: column; grid-auto-columns: minmax(0, 1fr); justify-items: center }

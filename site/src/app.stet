@@ -10,6 +10,7 @@ import ./state/sound
 import ./views/advice { Advice }
 import ./views/help { Help }
 import ./views/job_card { JobCard }
+import ./views/loss_notice { LossNotice }
 import ./views/notebook { Notebook }
 import ./views/playback { Playback }
 import ./views/scene { Scene }
@@ -28,6 +29,7 @@ view Page() {
       <Street/>
       <div class="row end"><SoundButton/><Help/></div>
     </header>
+    if game.shows_loss { <LossNotice/> }
     <tabs.Panel id="street" class="panel">
       <main><Scene key={game.house} house={game.house} job={@job}/><Sidebar/></main>
     </tabs.Panel>

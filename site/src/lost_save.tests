@@ -67,3 +67,39 @@ test "a tab that still has the game plays on with it, and doesn't say that a new
   climb(tab)
   expect figures(tab) == ["2", "2", "0/15"] and not tab.is_visible(notice)
 }
+
+test "the notice stays through all but a dismissal, a move or a change of house" {
+  tab = open_save(cut_off)
+  tab.set_storage_full(each(false, true))
+  press_ends(tab, "1 2")
+  tab.click("Buzzer")
+  if each(false, true) {
+    tab.click("Start over")
+    tab.click("Rewire")
+  }
+
+  expect tab.is_visible(notice)
+  match each("dismiss", "buzz", "Mill") {
+    "dismiss" => tab.click("Dismiss the notice")
+    "buzz" => press_ends(tab, "1")
+    house => go_to(tab, house)
+  }
+
+  expect not tab.is_visible(notice)
+}
+
+test "dismissing the notice leaves the stored text alone" {
+  tab = open_save(cut_off)
+  tab.click("Dismiss the notice")
+  expect tab.stored(:local, "cellar-to-attic") == cut_off
+}
+
+test "the notice stays in sight in a small window, however far it's scrolled" {
+  set_time_limit(120s)
+  tab = open_save(cut_off)
+  tab.resize(390, 600)
+  expect not tab.bounding_box(css(".loss")).overlaps(tab.bounding_box(css(".street")))
+  tab.focus("Start over")
+  expect tab.bounding_box(css("h1")).y < -200.0
+  expect 0.0 <= tab.bounding_box(css(".loss")).y < 100.0
+}

@@ -17,12 +17,39 @@ pub live snapshot = @saved.value.snapshot()
 pub live job = @saved.value.job()
 pub live plan = Plan(@house, @seed)
 
-pub fn visit(chosen: House) { @saved.change(it => it.house = chosen) }
+// A tab that has read the game keeps it if the save is spoiled later, and so has lost nothing.
+live is_lost = @saved.is_unreadable and @saved.found is none
+
+// This outlasts `is_lost`, so that no save, by any tab, takes the notice away before it's seen.
+pub var shows_loss = false
+
+task report_loss {
+  run while @is_lost
+
+  @shows_loss = true
+}
+
+pub fn dismiss_loss() { @shows_loss = false }
+
+// A tab that was frozen may not have heard of the text that it's about to save over.
+fn look_for_loss() {
+  if @is_lost or @saved.found is not none { return }
+  @saved.read_again()
+  if @is_lost { @shows_loss = true }
+}
+
+pub fn visit(chosen: House) {
+  dismiss_loss()
+  look_for_loss()
+  @saved.change(it => it.house = chosen)
+}
 
 // This and `rewire` do nothing, and return false, if another tab has changed the job first.
 pub fn make(move: Move) -> Bool {
   seen = copy @snapshot
   target = @plan.target
+  dismiss_loss()
+  look_for_loss()
   @saved.change(it => it.make(seen, move, target)) catch Outdated(_) {
     catch_up()
     return false
@@ -32,6 +59,7 @@ pub fn make(move: Move) -> Bool {
 }
 
 pub fn rewire(take seen: Snapshot) -> ignorable Bool {
+  look_for_loss()
   @saved.change(it => it.rewire(seen)) catch Outdated(_) {
     catch_up()
     return false
