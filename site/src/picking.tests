@@ -1,0 +1,43 @@
+// Picked ends stay picked until they're used or let go.
+import test_tabs { BrowserTab, css }
+import ./player { knots, open_house, press_ends, readout, solder }
+
+with test_tabs
+
+fn picked(tab: BrowserTab) -> Text { tab.texts(css(".wire-end[aria-pressed=true]")).join(" ") }
+
+// This leaves out the knot that's waiting to be soldered.
+fn bundles(tab: BrowserTab) -> List<Text> {
+  knots(tab, "cellar").filter(name => name.starts_with("Snip"))
+}
+
+test "freeing a clamp keeps the ends that it's wanted for, and clears the refusal" {
+  tab = open_house("bakery")
+  solder(tab, ["1 2", "3 4 5", "6 7 8 9"])
+  expect readout(tab).starts_with("There's no clamp left")
+  tab.click("Snip 1 and 2")
+  expect picked(tab) == "6 7 8 9" and bundles(tab) == ["Snip 3, 4 and 5"]
+  expect readout(tab) == "Pick more ends, or solder these 4 together."
+  tab.click("Solder")
+  expect bundles(tab) == ["Snip 3, 4 and 5", "Snip 6, 7, 8 and 9"]
+}
+
+test "a knot can be pressed while one of its ends is picked, and that end stays picked" {
+  tab = open_house("mill")
+  solder(tab, ["1 2 3"])
+  press_ends(tab, "3 4")
+  tab.click("Snip 1, 2 and 3")
+  tab.click("Solder")
+  expect bundles(tab) == ["Snip 3 and 4"]
+}
+
+test "X lets go only if it cuts something" {
+  tab = open_house("bakery")
+  solder(tab, ["3 4 5"])
+  press_ends(tab, "6 7")
+  tab.press("x")
+  expect picked(tab) == "6 7" and bundles(tab) == ["Snip 3, 4 and 5"]
+  press_ends(tab, "5")
+  tab.press("x")
+  expect picked(tab) == "" and bundles(tab) == ["Snip 3 and 4"]
+}
