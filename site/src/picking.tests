@@ -41,3 +41,29 @@ test "X lets go only if it cuts something" {
   tab.press("x")
   expect picked(tab) == "" and bundles(tab) == ["Snip 3 and 4"]
 }
+
+test "whichever ends are picked, a snip lets go only if it was of those ends, and cut one" {
+  set_time_limit(120s)
+
+  // 2 and 3 are in different bundles, and 5 and 6 are loose.
+  var ends = List<Int>()
+  for end in [2, 3, 5, 6] {
+    if each(false, true) { ends.push(end) }
+  }
+
+  if ends.is_empty() { return }
+  names = ends.map(end => "{end}").join(" ")
+  tab = open_house("cottage")
+  solder(tab, ["1 2", "3 4"])
+  press_ends(tab, names)
+  expect bundles(tab) == ["Snip 1 and 2", "Snip 3 and 4"]
+
+  if each("knot", "key") == "knot" {
+    tab.click("Snip 1 and 2")
+    expect picked(tab) == names and bundles(tab) == ["Snip 3 and 4"]
+  } else {
+    tab.press("x")
+    cuts = ends.count(end => end <= 4)
+    expect picked(tab) == (if cuts == 0 { names } else { "" }) and bundles(tab).size == 2 - cuts
+  }
+}
