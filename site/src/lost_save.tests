@@ -72,12 +72,12 @@ test "the notice stays through all but a dismissal, a move or a change of house"
   tab = open_save(cut_off)
   tab.set_storage_full(each(false, true))
   press_ends(tab, "1 2")
-  tab.click("Buzzer")
   if each(false, true) {
     tab.click("Start over")
     tab.click("Rewire")
   }
 
+  tab.click("Buzzer")
   expect tab.is_visible(notice)
   match each("dismiss", "buzz", "Mill") {
     "dismiss" => tab.click("Dismiss the notice")
