@@ -26,6 +26,8 @@ electrician do the very job that set your target. Progress is saved in the brows
 The brief left these open:
 
 - A buzz that runs through joints on your own floor sounds, but isn't put in the notebook.
+- Pressing a knot keeps the picked ends, even its own, and clears a refusal. "Snip these" and the X
+  key cut the picked ends loose and let go of them, but X does nothing if none is in a bundle.
 - Tags can be written from either floor. The broken wire's ends need a tag too.
 - Wrong tags blow a fuse. That costs two climbs, and tells you how many are wrong.
 - Meeting the target earns three bulbs, coming within two climbs earns two, and finishing earns one.

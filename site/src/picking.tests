@@ -67,3 +67,23 @@ test "whichever ends are picked, a snip lets go only if it was of those ends, an
     expect picked(tab) == (if cuts == 0 { names } else { "" }) and bundles(tab).size == 2 - cuts
   }
 }
+
+test "the waiting knot has a lead from each bundle that it would take in, and solders them all" {
+  tab = open_house("townhouse")
+  solder(tab, ["1 2", "3 4", "5 6"])
+  press_ends(tab, "2 5 7")
+  expect tab.count(css(".lead")) == 2
+  tab.click("Solder 1, 2, 5, 6 and 7")
+  expect bundles(tab) == ["Snip 3 and 4", "Snip 1, 2, 5, 6 and 7"] and tab.count(css(".lead")) == 0
+}
+
+test "a double click on a knot doesn't solder the picked ends, but S then does" {
+  set_time_limit(120s)
+  tab = open_house("cottage")
+  solder(tab, ["2 3"])
+  press_ends(tab, "1 4")
+  tab.double_click("Snip 2 and 3")
+  expect picked(tab) == "1 4" and bundles(tab).is_empty()
+  tab.press("s")
+  expect bundles(tab) == ["Snip 1 and 4"]
+}

@@ -1,6 +1,7 @@
 // What the player has in hand. None of this is saved.
 import ../rules/ends { End, Floor, places }
 import ../rules/job { Move, Refusal }
+import ../rules/joints { Group }
 import ./buzzer
 import ./game
 import ./replay
@@ -20,6 +21,8 @@ pub var refusal: Refusal? = none
 pub var pointed_at: End? = none
 
 pub live is_at_work = not game.job.is_lit and replay.showing is none
+
+pub live has_picked_joint = @picked.any(end => game.job.joints(end.floor).holds(end.place))
 
 live floor = game.job.floor()
 live joints = Floor.all.map(either => game.job.joints(either))
@@ -99,9 +102,18 @@ pub fn solder() {
 
 // Snips the picked ends, or the whole floor if none is picked.
 pub fn snip() {
-  make(
-    :snip(if @picked.is_empty() { places(game.job.wires()) } else { @picked.map(end => end.place) })
-  )
+  if @picked.is_empty() {
+    make(:snip(places(game.job.wires())))
+  } else if @has_picked_joint {
+    make(:snip(@picked.map(end => end.place)))
+  }
+}
+
+// The ends stay picked, since this may be to free a clamp for them.
+pub fn snip_knot(bundle: Group) {
+  kept = copy @picked
+  make(:snip(bundle))
+  @picked = kept
 }
 
 // A second press on the way is ignored, so that a double click doesn't cost two climbs.

@@ -7,6 +7,7 @@ path { fill: none; transition: d 0.25s ease-out, stroke 0.25s }
 .sleeve { stroke-width: 5.5 }
 .sleeve.bare { stroke-dasharray: 68 100 }
 .sleeve.picked { stroke: white }
+.lead { stroke: white; stroke-width: 4; stroke-dasharray: 9 6 }
 
 .knot {
   position: absolute;

@@ -11,22 +11,30 @@ pub view Bundles(job: Job, floor: Floor, is_in_reach: Bool) {
   picked =
     bench.picked.filter(end => is_soldering and end.floor == floor).map(end => end.place).sorted()
 
-  // The picked ends are drawn as they would be if soldered, which makes theirs the last bundle.
-  drawn =
-    job.joints(floor).soldered(if picked.size >= 2 { picked } else { [] }, job.wires()).bundles
-  bundles = drawn[..drawn.size - Int(picked.size >= 2)]
+  // The bundle that the picked ends would make is drawn last. One that it would take in keeps its
+  // own knot, which can still be pressed, and has a lead to the new one.
+  bundles = job.joints(floor).bundles
+  waiting =
+    if picked.size >= 2 { job.joints(floor).soldered(picked, job.wires()).bundles.last() } else { none }
+  drawn = if waiting is some(merged) { bundles + [merged] } else { bundles }
   knots = layout.knots(drawn, job.wires())
 
   <div class="bundles">
     <svg viewBox="0 0 {row_width} {slack}" class.upward={floor == :attic} aria-hidden="true">
       for place in 0..job.wires() {
-        at = drawn.find_last_where(bundle => bundle.has(place))
+        at = drawn.find_where(bundle => bundle.has(place))
         <Wire
           x={layout.end_x(place, job.wires())}
           knot={at.map(index => knots[index])}
           size={at.map(index => drawn[index].size) else 1}
           is_picked={picked.has(place)}
         />
+      }
+      for index, bundle in bundles key bundle[0] {
+        if waiting is some(merged) and merged.has(bundle[0]) {
+          (from, to) = (knots[index], knots[bundles.size])
+          <path class="lead" d="M{from.x} {from.y}Q{(from.x + to.x) / 2.0} {slack} {to.x} {to.y}"/>
+        }
       }
     </svg>
     for index, bundle in bundles key bundle[0] {
@@ -36,18 +44,18 @@ pub view Bundles(job: Job, floor: Floor, is_in_reach: Bool) {
         style.--color={colors.of_size(bundle.size)}
         aria-label="Snip {names(floor, bundle)}"
         disabled={not is_in_reach}
-        on.click={bench.make(:snip(bundle))}
+        on.click={bench.snip_knot(bundle)}
       >
         <span class="size">{bundle.size}</span>
         <Icon class="scissors" name={icons.scissors}/>
       </Knot>
     }
-    if picked.size >= 2 {
+    if waiting is some(merged) {
       <Knot
         floor={floor}
         at={knots[bundles.size]}
         class="waiting"
-        aria-label="Solder {names(floor, drawn[bundles.size])}"
+        aria-label="Solder {names(floor, merged)}"
         on.click={bench.solder()}
       >
         <Icon name={icons.flame}/>

@@ -32,12 +32,10 @@ view ToolButton(tool: Tool, icon: Drawing, label: Str) {
 
 // These take the place of the stairs, since leaving a bundle unsoldered would waste a climb.
 view PickedButtons() {
-  joints = game.job.joints(game.job.floor())
-
   <button class="primary" disabled={bench.picked.size < 2} on.click={bench.solder()}>
     <Icon name={icons.flame}/>"Solder"
   </button>
-  if bench.picked.any(end => joints.holds(end.place)) {
+  if bench.has_picked_joint {
     <button on.click={bench.snip()}><Icon name={icons.scissors}/>"Snip these"</button>
   }
   <button on.click={bench.let_go()}>"Let go"</button>
