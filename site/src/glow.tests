@@ -26,3 +26,28 @@ test "the clipped end doesn't glow, whether or not anything answers" {
   wait(1s)
   expect ends_in(tab, "buzz") == "C" and ends_in(tab, "clip") == "B"
 }
+
+// In the mill, 1, 2 and 4 are I, J and N. The wire from 3 to L is broken.
+test "wherever the clip is, just the other ends that it's connected to glow" {
+  tab = open_house("mill")
+  solder(tab, ["1 2 3 4"])
+  climb(tab)
+  connected = ["I", "J", "N"]
+  for clip in "A B C D E F G H I J K L M N O".split(' ') {
+    answers = connected.filter(end => connected.has(clip) and end != clip).join(" ")
+    press_ends(tab, clip)
+    wait(250ms)
+    expect answers.starts_with(ends_in(tab, "buzz"))
+    wait(1s)
+    expect ends_in(tab, "buzz") == answers and ends_in(tab, "clip") == clip
+  }
+}
+
+test "the electrician's clip doesn't glow either" {
+  tab = open_house("cottage")
+  tab.click("Watch the electrician")
+  tab.click("Watch")
+  for _ in 0..4 { tab.click("Next move") }
+  wait(1s)
+  expect ends_in(tab, "buzz") == "D F" and ends_in(tab, "clip") == "A"
+}
