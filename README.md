@@ -44,8 +44,8 @@ The brief left these open:
 
 The same goes while you watch the electrician.
 
-- Only an end that's connected to the clipped one looks as if it buzzed. The clipped end has a look
-  of its own, whether or not anything answers.
+- Only an end that's connected to the clipped one looks as if it buzzed. The clipped end is dark,
+  with a red rim, whether or not anything answers.
 - A mark gives its group's size. You can see which marks in a row belong together, and which wires
   meet in a knot, without pointing at anything.
 - Where several groups share a size, nothing tells, or seems to tell, which heard group is which

@@ -11,7 +11,7 @@ const sheet: [u8] = embed "views/floor.css"
 fn ends_in(tab: BrowserTab, color: Str) -> Text {
   rules = sheet.utf8_lossy().split('}').list().filter(rule => rule.contains("var(--{color})"))
   selectors = rules.map(rule => "{rule.cut('{').0.lines().last() else panic("it has a selector")}")
-  tab.texts(css(selectors.join(","))).join(" ")
+  tab.texts(css(selectors.filter(selector => not selector.contains("::")).join(","))).join(" ")
 }
 
 test "the clipped end doesn't glow, whether or not anything answers" {

@@ -53,7 +53,8 @@ h3 {
 .wire-end:disabled { background: #4b4856; color: #e0dce6; opacity: 1 }
 .wire-end:enabled[aria-pressed="true"] { background: var(--lamp); box-shadow: 0 0 14px var(--lamp) }
 
-.floor .cells .wire-end:is(.clipped, .buzzing) { background: var(--buzz); color: var(--ink); box-shadow: 0 0 16px var(--buzz) }
+.floor .cells .wire-end.clipped { background: #4a1512; color: white; box-shadow: inset 0 0 0 3px var(--clip) }
+.floor .cells .wire-end.buzzing { background: var(--buzz); color: var(--ink); box-shadow: 0 0 16px var(--buzz) }
 .wire-end.buzzing { animation: rattle 0.08s 4 }
 
 /* The buzzer's leads are a red clip and a white probe, which point at the end that they're on. */
@@ -68,7 +69,7 @@ h3 {
   pointer-events: none;
 }
 
-.wire-end.clipped::after { background: #ff5a4d; clip-path: polygon(15% 0, 50% 45%, 85% 0, 100% 55%, 80% 100%, 20% 100%, 0 55%) }
+.wire-end.clipped::after { background: var(--clip); clip-path: polygon(15% 0, 50% 45%, 85% 0, 100% 55%, 80% 100%, 20% 100%, 0 55%) }
 .cellar .wire-end::after { top: 100% }
 .attic .wire-end::after { bottom: 100%; scale: 1 -1 }
 
