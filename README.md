@@ -51,7 +51,7 @@ The same goes while you watch the electrician.
 - Where several groups share a size, nothing tells, or seems to tell, which heard group is which
   soldered one. How the marks and the notebook look depends only on what you've soldered, heard and
   tagged, and never on the hidden wiring.
-- The ends in a notebook group are plainly apart, for the eye and for a screen reader.
+- Commas part the ends in a notebook group, for the eye and for a screen reader.
 - In a window 390 px wide, each end has at least 24 px to press, with its marks and tag in line.
 
 ## Limits

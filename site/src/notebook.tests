@@ -1,5 +1,5 @@
 import test_tabs { css }
-import ./player { climb, marks, open_house, press_ends, solder }
+import ./player { climb, marks, manor_after_two_trips, open_house, press_ends, solder }
 
 with test_tabs
 
@@ -11,7 +11,7 @@ test "the notebook keeps bundles of one size apart, and shows the tags on their 
   climb(tab)
   press_ends(tab, "I O N")
   expect tab.texts(css(".notebook li")).join("|")
-    == "1|2 3|4 5|6 7|8 9|10 11|12 13|14 15|N|B O|C I|10 not noted"
+    == "1|2, 3|4, 5|6, 7|8, 9|10, 11|12, 13|14, 15|N|B, O|C, I|10 not noted"
 
   tab.click("Tags")
   press_ends(tab, "1 N")
@@ -23,4 +23,9 @@ test "after many trips, the oldest marks are only in the notebook" {
   for _ in 0..6 { climb(tab) }
   expect marks(tab, "cellar", 1) == "" and marks(tab, "attic", 2) == "1 1 1 1 1 1"
   expect tab.count(css(".notebook .entry")) == 6
+}
+
+test "commas keep the numbers in a group apart" {
+  expect manor_after_two_trips().texts(css(".entry:last-child ul:last-child li"))
+    == ["11", "1, 15", "3, 8", "4, 10", "6, 13", "2, 7, 12", "5, 9, 14"]
 }

@@ -61,3 +61,22 @@ pub fn light_cottage(tab: BrowserTab) {
   press_ends(tab, cottage_wires)
   tab.click("Switch on")
 }
+
+// The manor's first trip, with three bundles of four, of which one has the broken wire.
+pub fn manor_after_one_trip() -> BrowserTab {
+  tab = open_house("manor")
+  solder(tab, ["1 2 3", "4 5 6 7", "8 9 10 11", "12 13 14 15"])
+  climb(tab)
+  press_ends(tab, "A B C D E F G H I J K L M N O")
+  tab
+}
+
+pub fn manor_after_two_trips() -> BrowserTab {
+  tab = manor_after_one_trip()
+  tab.click("Iron")
+  solder(tab, ["G M", "F I L", "A H", "C O", "J K", "B D N"])
+  climb(tab)
+  tab.click("Snip all")
+  press_ends(tab, "1 2 3 4 5 6 7 8 9 10 11 12 13 14 15")
+  tab
+}

@@ -21,7 +21,7 @@ test "an old save opens with its joints, notes, tags and score on the same wires
   expect marks(tab, "cellar", 1) == "4 4 4 4 1 1 1 1 1 1 1 1 1 1 1"
   expect marks(tab, "attic", 1) == "3 ? 3 ? ? ? ? ? 3 1 ? ? ? ? ?"
   expect tab.texts(css(".notebook li")).join("|")
-    == "5|6|7|8|9|10|11|12|13|14|15|1 2 3J 4|J3|A C I|11 not noted"
+    == "5|6|7|8|9|10|11|12|13|14|15|1, 2, 3J, 4|J3|A, C, I|11 not noted"
   expect tags(tab, "cellar") == "· · J · · · · · · · · · · · ·"
 
   go_to(tab, "Cottage")

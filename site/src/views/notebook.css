@@ -21,7 +21,7 @@ p { margin: 0.25rem 0 0; color: #5e5240 }
 }
 
 .verb { font-size: 0.72rem; color: #5e5240 }
-ul { display: flex; flex-wrap: wrap; gap: 3px; margin: 0; padding: 0; list-style: none }
+ul { display: flex; flex-wrap: wrap; gap: 3px 5px; margin: 0; padding: 0; list-style: none }
 li { margin: 0; padding: 0 4px; border-radius: 6px; font-size: 0.75rem; font-weight: 700; line-height: 1.3rem }
 li.unheard { font-style: italic; font-weight: 400; color: #5e5240 }
 sup { font-style: italic; line-height: 0; color: #6e1c0b }

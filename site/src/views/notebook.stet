@@ -29,7 +29,10 @@ view Groups(job: Job, trip: Trip, floor: Floor, label: Str) {
   <ul>
     for group in groups key group[0] {
       <li style.background-color={colors.of_size(group.size)}>
-        for place in group { <Name job={job} end={End { floor, place }}/>" " }
+        for place in group {
+          if place != group[0] { ", " }
+          <Name job={job} end={End { floor, place }}/>
+        }
       </li>
     }
     if floor != trip.from and trip.unheard() > 0 {
