@@ -32,8 +32,15 @@ dialog { border: 1px solid var(--line); background: var(--panel) }
 /* A control that takes the focus is scrolled clear of the notice of a lost save. */
 :root:has(.loss) .panel button { scroll-margin-top: 4.5rem }
 
-/* A line across a floor has a label by the stairs, and then a cell for each end (layout.stet). */
-.line { display: grid; grid-template-columns: 11% 88%; align-items: center }
+/* A line across the house has the stairs or a label, and then a cell for each end (layout.stet).
+   The stairs give way until fifteen cells have a little over 24px each. */
+.line {
+  display: grid;
+  grid-template-columns: clamp(12px, 100% - 361px, 11cqw) minmax(0, 1fr);
+  align-items: center;
+  padding-right: var(--wall-width);
+}
+
 .cells { display: grid; grid-auto-flow: column; grid-auto-columns: minmax(0, 1fr); justify-items: center }
 
 .toolbox {

@@ -1,5 +1,7 @@
-import test_tabs { css, open_tab }
-import ./player { figures, go_to, knots, open_house, press_ends, readout, solder }
+import test_tabs { css, open_tab, wait }
+import ./player {
+  figures, go_to, knots, manor_after_two_trips, open_house, press_ends, readout, solder,
+}
 
 with test_tabs
 
@@ -71,7 +73,38 @@ test "a phone shows every house and every end, with the tools below them" {
   toolbox = tab.bounding_box(css(".toolbox"))
   expect toolbox.y + toolbox.height <= 780.0
   for end in tab.bounding_boxes(css(".wire-end")) {
-    expect end.width > 20.0 and not end.overlaps(toolbox)
+    expect end.width >= 24.0 and not end.overlaps(toolbox)
+  }
+}
+
+test "on a phone, each end has 24 px to press, in line with its marks and its tag" {
+  set_time_limit(120s)
+  tab = manor_after_two_trips()
+  tab.click("Tags")
+  for width in [375, 390, 412, 448] {
+    tab.resize(width, 800)
+    expect not tab.overflows_horizontally(css("html"))
+      and not tab.overflows_horizontally(css(".mark"))
+    for floor in ["attic", "cellar"] {
+      ends = tab.bounding_boxes(css(".{floor} .wire-end"))
+      expect ends.all(end => end.width >= 24.0 and 0.0 <= end.x <= F64(width) - end.width)
+      for place in 1..15 {
+        expect ends[place - 1].x + ends[place - 1].width <= ends[place].x
+      }
+
+      labels = tab.bounding_boxes(css(".{floor} :is(.mark, .tag)"))
+      expect labels.size == 3 * 15
+      for index, label in labels {
+        end = ends[index % 15]
+        expect (label.x + label.width / 2.0 - end.x - end.width / 2.0).abs() < 0.5
+      }
+    }
+
+    // The wires and the tags' threads are drawn across the same row.
+    row = tab.bounding_boxes(css(".cells"))[0]
+    for drawing in tab.bounding_boxes(css(".bundles > svg, .rooms > svg")) {
+      expect drawing.x == row.x and drawing.width == row.width
+    }
   }
 }
 

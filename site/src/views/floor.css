@@ -3,7 +3,7 @@
   --lantern: radial-gradient(ellipse 75% 130% at 8% 50%, var(--glow), transparent);
   display: flex;
   flex-direction: column;
-  box-shadow: inset 1cqw 0 var(--wall), inset -1cqw 0 var(--wall);
+  box-shadow: inset var(--wall-width) 0 var(--wall), inset calc(-1 * var(--wall-width)) 0 var(--wall);
 }
 
 .floor.here { --glow: #ffb84d47 }
@@ -22,7 +22,7 @@
 }
 
 h3 {
-  margin: 0 0 0 1cqw;
+  margin: 0 0 0 var(--wall-width);
   font: 600 max(1.4cqw, 7px) var(--font-sans);
   letter-spacing: 0.1em;
   text-align: center;
@@ -73,7 +73,7 @@ h3 {
 .cellar .wire-end::after { top: 100% }
 .attic .wire-end::after { bottom: 100%; scale: 1 -1 }
 
-.caption { margin-left: 1cqw; font-size: max(1.45cqw, 10px); text-align: center; color: #cfc8c0 }
+.caption { margin-left: var(--wall-width); font-size: max(1.45cqw, 10px); text-align: center; color: #cfc8c0 }
 
 .tag {
   width: min(100% - 3px, 1.9rem);
@@ -85,6 +85,16 @@ h3 {
 }
 
 .tag.blank { background: #ffffff14; color: #aaa }
+
+/* On a phone, all of an end's cell can be pressed, and the gap between ends is only painted. */
+@media (width < 28rem) {
+  .wire-end { width: min(100%, 12cqw); border-inline: 1px solid #211a20 }
+  h3 { justify-self: center; writing-mode: vertical-rl; rotate: 180deg; letter-spacing: 0.05em }
+}
+
+@media (width < 24rem) {
+  .caption { justify-self: center; writing-mode: vertical-rl; rotate: 180deg; font-size: 9px; line-height: 1 }
+}
 
 @keyframes rattle {
   25% { rotate: -7deg }

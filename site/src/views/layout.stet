@@ -1,5 +1,5 @@
-// The house is a stack of drawings that are all 1000 units wide, so that their wires line up. The
-// stairs are down the left side, and the ends and the rooms share the rest.
+// The house is a stack of drawings that are all one row wide, so that their wires line up. The
+// stairs are down the left side, and are squeezed on a phone.
 import ../rules/ends { places }
 import ../rules/joints { Group }
 

@@ -5,7 +5,7 @@
   justify-content: center;
   align-items: center;
   gap: 0.3em;
-  margin-left: 1cqw;
+  margin-left: var(--wall-width);
   font-size: max(1.45cqw, 10px);
   color: #cfc8c0;
 }
@@ -24,3 +24,7 @@
 
 .mark.companion { box-shadow: 0 0 0 1px var(--ink), 0 0 0 3px white }
 .mark.unknown { color: #bbb4b0; outline: 1px dashed #777; outline-offset: -1px; font-weight: 400 }
+
+@media (width < 24rem) {
+  .trip svg { display: none }
+}

@@ -1,4 +1,7 @@
-.rooms { display: block; width: 100%; background: var(--wall) }
+.rooms { align-items: stretch; background: var(--wall) }
+.rooms > svg { display: block; width: 100% }
+.stairs { position: relative }
+.stairs svg { position: absolute; width: 100%; height: 100% }
 .stairwell { fill: #151a30 }
 .flight { fill: #7d6248 }
 

@@ -19,18 +19,19 @@ table furniture(house: House) -> List<Drawing> {
 
 // `children` are drawn over the rooms, with x measured along the row of ends.
 pub view Rooms(house: House, is_lit: Bool, children: view()) {
-  <svg
-    class="rooms"
-    viewBox="0 0 1000 {height}"
+  <div
+    class="line rooms"
     role="img"
     aria-label="{house.wires} rooms, all {if is_lit { "lit" } else { "dark" }}"
   >
-    <Stairs/>
-    <g transform="translate({stairs_width} 0)">
+    <div class="stairs">
+      <svg viewBox="0 0 {stairs_width} {height}" preserveAspectRatio="none"><Stairs/></svg>
+    </div>
+    <svg viewBox="0 0 {row_width} {height}">
       for number in 0..house.wires { <Room house={house} number={number} is_lit={is_lit}/> }
       children()
-    </g>
-  </svg>
+    </svg>
+  </div>
 }
 
 view Stairs() {

@@ -1,4 +1,4 @@
-.scene { position: relative; container-type: inline-size; user-select: none }
+.scene { --wall-width: 1cqw; position: relative; container-type: inline-size; user-select: none }
 
 /* The earth reaches a little past the cellar's walls, with grass on top. */
 .ground {
@@ -11,6 +11,11 @@
 /* A lit house glows against the sky. */
 .scene::before { content: ""; position: absolute; z-index: -1; inset: 8cqw 0 35%; transition: box-shadow 0.4s }
 .scene.lit::before { box-shadow: 0 0 9cqw 3cqw #ffb84d66; transition-duration: 2.5s }
+
+/* On a phone, the house takes the page's margins too. */
+@media (width < 28rem) {
+  .scene { --wall-width: 2px; margin-inline: -0.25rem }
+}
 
 @media not (prefers-reduced-motion) {
   .scene.blown { animation: bang 0.45s }
