@@ -46,8 +46,9 @@ The same goes while you watch the electrician.
 
 - Only an end that's connected to the clipped one looks as if it buzzed. The clipped end is dark,
   with a red rim, whether or not anything answers.
-- A mark gives its group's size. You can see which marks in a row belong together, and which wires
-  meet in a knot, without pointing at anything.
+- A mark gives its group's size, by its number and its color. Where groups of two or more share a size
+  in a row, a tie joins each one's marks: a line under the row, with a dot for each end.
+- You can see which wires meet in a knot, without pointing at anything.
 - Where several groups share a size, nothing tells, or seems to tell, which heard group is which
   soldered one. How the marks and the notebook look depends only on what you've soldered, heard and
   tagged, and never on the hidden wiring.

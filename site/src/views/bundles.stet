@@ -14,8 +14,12 @@ pub view Bundles(job: Job, floor: Floor, is_in_reach: Bool) {
   // The bundle that the picked ends would make is drawn last. One that it would take in keeps its
   // own knot, which can still be pressed, and has a lead to the new one.
   bundles = job.joints(floor).bundles
-  waiting =
-    if picked.size >= 2 { job.joints(floor).soldered(picked, job.wires()).bundles.last() } else { none }
+  waiting = if picked.size >= 2 {
+    job.joints(floor).soldered(picked, job.wires()).bundles.last()
+  } else {
+    none
+  }
+
   drawn = if waiting is some(merged) { bundles + [merged] } else { bundles }
   knots = layout.knots(drawn, job.wires())
 

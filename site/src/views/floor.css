@@ -92,7 +92,7 @@ h3 {
   h3 { justify-self: center; writing-mode: vertical-rl; rotate: 180deg; letter-spacing: 0.05em }
 }
 
-@media (width < 24rem) {
+@container (width < 24rem) {
   .caption { justify-self: center; writing-mode: vertical-rl; rotate: 180deg; font-size: 9px; line-height: 1 }
 }
 

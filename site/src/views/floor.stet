@@ -23,7 +23,7 @@ pub view FloorPlan(job: Job, floor: Floor) {
         for place in 0..job.wires() { <EndButton end={End { floor, place }}/> }
       </div>
     </div>
-    <Marks job={job} floor={floor}/>
+    <Marks trips={job.trips} wires={job.wires()} floor={floor}/>
     <div class="line">
       <span class="caption">"Tags"</span>
       <div class="cells">

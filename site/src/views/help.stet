@@ -28,7 +28,7 @@ pub view Help() {
         </li>
         <li>
           <b>"Read the marks. "</b>
-          "For each trip, they give the size of the group that an end was soldered in or heard in. Point at one to see the rest of its group."
+          "For each trip, they give the size of the group that an end was soldered in or heard in. Where groups share a size, a line under the row joins each one's marks. Which of those is which on the other floor is for you to work out."
         </li>
         <li>
           <b>"Tag "</b>

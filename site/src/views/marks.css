@@ -10,7 +10,7 @@
   color: #cfc8c0;
 }
 
-.trip svg { width: 1.1em; height: 1.1em }
+.trip :global(svg) { width: 1.1em; height: 1.1em }
 
 .mark {
   width: min(100% - 3px, 1.9rem);
@@ -25,6 +25,15 @@
 .mark.companion { box-shadow: 0 0 0 1px var(--ink), 0 0 0 3px white }
 .mark.unknown { color: #bbb4b0; outline: 1px dashed #777; outline-offset: -1px; font-weight: 400 }
 
-@media (width < 24rem) {
-  .trip svg { display: none }
+.ties { grid-column: 2; width: 100%; overflow: visible }
+.tie path { fill: none; vector-effect: non-scaling-stroke }
+.stems { stroke-width: 1.5 }
+.rail { stroke-width: 2 }
+.dots { stroke-width: 6; stroke-linecap: round }
+
+/* This breaks a stem that only passes behind a tie. */
+.casing { stroke: #211a20; stroke-width: 4 }
+
+@container (width < 24rem) {
+  .trip :global(svg) { display: none }
 }

@@ -1,26 +1,31 @@
 // The marks beside each end, which give the size of its group on each trip.
 import icons { Icon }
 import ../rules/ends { End, Floor }
-import ../rules/job { Job }
+import ../rules/ties { Tie }
 import ../rules/trips { Trip }
 import ../state/bench
 import ./colors
+import ./layout { row_width }
 
 // Older trips are only in the notebook, so that the house stays on the screen.
 const trips_shown = 5
 
-pub view Marks(job: Job, floor: Floor) {
+// This is in pixels, so that the ties are as far apart on a phone as anywhere.
+const lane_height = 6
+
+pub view Marks(trips: [Trip], wires: Size, floor: Floor) {
   <div class="marks" aria-hidden="true">
-    for index in max(0, job.trips.size - trips_shown)..job.trips.size {
-      trip = job.trips[index]
+    for index in max(0, trips.size - trips_shown)..trips.size {
+      trip = trips[index]
       <div class="line trip-{index + 1}">
         <span class="trip">
           <span class="wide-only">"Trip"</span>{index + 1}
           <Icon name={if trip.from == floor { icons.flame } else { icons.bell_ring }}/>
         </span>
         <div class="cells">
-          for place in 0..job.wires() { <Mark trip={trip} end={End { floor, place }}/> }
+          for place in 0..wires { <Mark trip={trip} end={End { floor, place }}/> }
         </div>
+        <Ties trip={trip} wires={wires} floor={floor}/>
       </div>
     }
   </div>
@@ -42,4 +47,35 @@ view Mark(trip: Trip, end: End) {
   } else {
     <span class="mark unknown">"?"</span>
   }
+}
+
+view Ties(trip: Trip, wires: Size, floor: Floor) {
+  drawn = ties.ties(trip.groups_on(floor))
+
+  // Room is kept for the ties that are yet to be heard, so that a buzz seldom moves the ends.
+  expected = if floor == trip.from { 0 } else { ties.ties(trip.soldered).size }
+  lanes = max(expected, drawn.map(tie => tie.lane + 1).max() else 0)
+
+  if lanes == 0 { return }
+
+  height = lanes * lane_height + 4
+
+  <svg class="ties" viewBox="0 0 {row_width} {height}" height={height} preserveAspectRatio="none">
+    for tie in drawn.sorted_by(tie => -tie.lane) key tie.group[0] {
+      <TieLine tie={tie} wires={wires}/>
+    }
+  </svg>
+}
+
+view TieLine(tie: Tie, wires: Size) {
+  xs = tie.group.map(place => layout.end_x(place, wires))
+  y = (tie.lane + 1) * lane_height
+  rail = "M{xs[0]} {y}H{xs[xs.size - 1]}"
+
+  <g class="tie" stroke={colors.of_size(tie.group.size)}>
+    <path class="casing" d={rail}/>
+    <path class="stems" d={xs.map(x => "M{x} 0V{y}").join("")}/>
+    <path class="rail" d={rail}/>
+    <path class="dots" d={xs.map(x => "M{x} {y}v0.01").join("")}/>
+  </g>
 }
