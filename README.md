@@ -48,7 +48,8 @@ The same goes while you watch the electrician.
   with a red rim, whether or not anything answers.
 - A mark gives its group's size, by its number and its color. Where groups of two or more share a size
   in a row, a tie joins each one's marks: a line under the row, with a dot for each end.
-- You can see which wires meet in a knot, without pointing at anything.
+- A bundle's wires and knot have a color that no other on its floor has. That's its size's color,
+  unless it shares its size, and then it's one that no mark ever has.
 - Where several groups share a size, nothing tells, or seems to tell, which heard group is which
   soldered one. How the marks and the notebook look depends only on what you've soldered, heard and
   tagged, and never on the hidden wiring.

@@ -1,6 +1,9 @@
 // Groups of one size can be told apart, but not matched between the floors.
 import test_tabs { BrowserTab, css }
-import ./player { climb, manor_after_one_trip, marks, open_house, open_save, press_ends, solder }
+import ./player {
+  climb, manor_after_one_trip, manor_after_two_trips, marks, open_house, open_save, press_ends,
+  solder,
+}
 import ./rules/ends { End, Floor, places }
 import ./rules/houses { House, wirings_per_house }
 import ./rules/job { Move }
@@ -33,6 +36,19 @@ test "ties show which marks of one size belong together, and the marks give only
   expect tab.texts(css(".mark[style='{style}']:not(.companion)")).join("") == "4".repeat(20)
   color = tab.attribute(css(".cellar .tie:first-child"), "stroke") else panic("it has a color")
   expect tab.count(css(".tie[stroke='{color}']")) == 5
+}
+
+test "each pair's wires have a color of their own, which is their knot's" {
+  set_time_limit(120s)
+  tab = manor_after_two_trips()
+  for pair in ["G and M", "A and H", "C and O", "J and K"] {
+    for letter in [pair[0], pair[6]] {
+      sleeve = css(".attic .sleeve:nth-child({2 * Int(letter - 'A') + 2})")
+      color = tab.attribute(sleeve, "stroke") else panic("it has a color")
+      expect tab.count(css(".sleeve[stroke='{color}']")) == 2
+      expect tab.name_of(css(".knot[style*='{color}']")) == "Snip {pair}"
+    }
+  }
 }
 
 test "the electrician's marks have ties too" {

@@ -18,7 +18,7 @@ path { fill: none; transition: d 0.25s ease-out, stroke 0.25s }
   height: max(3.2cqw, 20px);
   min-height: 0;
   padding: 0;
-  border: 2px solid var(--color);
+  border: 3px solid var(--color);
   border-radius: 50%;
   background: radial-gradient(circle at 35% 30%, white, #a9b0bf 75%);
   color: var(--ink);

@@ -22,6 +22,7 @@ pub view Bundles(job: Job, floor: Floor, is_in_reach: Bool) {
 
   drawn = if waiting is some(merged) { bundles + [merged] } else { bundles }
   knots = layout.knots(drawn, job.wires())
+  sleeves = colors.of_bundles(bundles)
 
   <div class="bundles">
     <svg viewBox="0 0 {row_width} {slack}" class.upward={floor == :attic} aria-hidden="true">
@@ -30,7 +31,7 @@ pub view Bundles(job: Job, floor: Floor, is_in_reach: Bool) {
         <Wire
           x={layout.end_x(place, job.wires())}
           knot={at.map(index => knots[index])}
-          size={at.map(index => drawn[index].size) else 1}
+          color={if at is some(index) and index < bundles.size { sleeves[index] } else { colors.of_size(1) }}
           is_picked={picked.has(place)}
         />
       }
@@ -45,7 +46,7 @@ pub view Bundles(job: Job, floor: Floor, is_in_reach: Bool) {
       <Knot
         floor={floor}
         at={knots[index]}
-        style.--color={colors.of_size(bundle.size)}
+        style.--color={sleeves[index]}
         aria-label="Snip {names(floor, bundle)}"
         disabled={not is_in_reach}
         on.click={bench.snip_knot(bundle)}
@@ -68,7 +69,7 @@ pub view Bundles(job: Job, floor: Floor, is_in_reach: Bool) {
   </div>
 }
 
-view Wire(x: F64, knot: Point?, size: Size, is_picked: Bool) {
+view Wire(x: F64, knot: Point?, color: Literal, is_picked: Bool) {
   tip = knot else Point { x, y: if is_picked { 48.0 } else { 32.0 } }
   curve = "M{x} 0Q{x} {tip.y * 0.85} {tip.x} {tip.y}"
 
@@ -78,7 +79,7 @@ view Wire(x: F64, knot: Point?, size: Size, is_picked: Bool) {
     class.picked={is_picked}
     d={curve}
     pathLength="100"
-    stroke={colors.of_size(size)}
+    stroke={color}
     class.bare={knot is none}
   />
 }
