@@ -88,6 +88,14 @@ test "the notice stays through all but a dismissal, a move or a change of house"
   expect not tab.is_visible(notice)
 }
 
+test "a move in one tab doesn't take the notice from another, where it may not have been read" {
+  tab = open_save(cut_off)
+  other = open_tab("/")
+  solder(other, ["2 3"])
+  expect knots(tab, "cellar") == ["Snip 2 and 3"]
+  expect tab.is_visible(notice) and not other.is_visible(notice)
+}
+
 test "dismissing the notice leaves the stored text alone" {
   tab = open_save(cut_off)
   tab.click("Dismiss the notice")
