@@ -89,6 +89,9 @@ can't panic or hang, and none covers the page's handlers or what it draws.
   ever rubbed out, and a trip never changes once the next has begun.
 - The group that's looked up for an end's mark is its group in the notebook. Drawing the marks and
   the notebook is only tested.
+- Each group of two or more that shares its size in a row gets a tie, a tie has just one group's ends,
+  and none runs over an end of another at the same height. That the page passes in the right row, and
+  draws the ties where they belong, is only tested.
 - A tag replaces just those on its two ends, removing one leaves the rest, and no other move changes
   a tag. No attic end is ever tagged with two cellar ends.
 - Switching on lights the house exactly when every tag is right, and nothing else lights it.
@@ -128,6 +131,11 @@ can't panic or hang, and none covers the page's handlers or what it draws.
   written by hand from their words.
 - That a player is never put in a new game by an unreadable save without being told. A test cuts a
   save off at every byte, spoils its fields, and spoils it under an open tab.
+- That only connected ends glow. The test matches the floor's style sheet against the page, and doesn't
+  see pixels.
+- That the looks don't depend on the hidden wiring. A test compares the floors and the notebook on three
+  wirings that sound alike. Another tries the wires' colors on every mix of bundle sizes.
+- Which snips keep the picked ends, and the ends' width in Chromium at 375 to 448 px.
 - How many tags are said to be wrong, which reason a refusal gives, the bulbs, the browser's storage,
   two tabs at once, that a reading goes when the joints change, which move each control makes, and
   what the page draws.
@@ -138,7 +146,7 @@ Nobody has listened to the sounds: a test only shows that the page works with th
 
 | In site/src | What it has |
 |-|-|
-| rules/ | The wiring, the circuit, the moves and the saved progress, with no vars or views |
+| rules/ | The wiring, the circuit, the moves, the ties and the saved progress, with no vars or views |
 | electrician/ | How she reasons and chooses bundles, and the plan that gives the target |
 | words/ | The houses' stories and hints, the coach, and the narration |
 | state/ | The saved game, the tool in hand, the playback and the sounds |

@@ -1,4 +1,4 @@
-import test_tabs { css, open_tab, wait }
+import test_tabs { css, open_tab }
 import ./player {
   figures, go_to, knots, manor_after_two_trips, open_house, press_ends, readout, solder,
 }

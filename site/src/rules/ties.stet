@@ -39,9 +39,13 @@ pub fn ties(row: [Group]) -> List<Tie> {
   }
 
   // The shorter ties go nearer the marks, so that fewer cross.
+  alike = row
+    .filter(group => has_lookalike(group, row))
+    .sorted_by(group => (group[group.size - 1] - group[0], group[0]))
   var placed = List<Tie>()
-  for group in row.sorted_by(group => (group[group.size - 1] - group[0], group[0])) {
-    if not has_lookalike(group, row) { continue }
+  for done, group in alike {
+    invariant placed.size == done and every index in 0..done { placed[index].group == alike[index] }
+
     var lane = 0
     while placed.any(tie => tie.lane == lane and not are_clear(tie.group, group)) { lane += 1 }
     placed.push(Tie { group, lane })

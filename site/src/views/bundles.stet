@@ -31,7 +31,13 @@ pub view Bundles(job: Job, floor: Floor, is_in_reach: Bool) {
         <Wire
           x={layout.end_x(place, job.wires())}
           knot={at.map(index => knots[index])}
-          color={if at is some(index) and index < bundles.size { sleeves[index] } else { colors.of_size(1) }}
+          color={
+            if at is some(index) and index < bundles.size {
+              sleeves[index]
+            } else {
+              colors.of_size(1)
+            }
+          }
           is_picked={picked.has(place)}
         />
       }
