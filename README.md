@@ -40,6 +40,31 @@ The brief left these open:
   or choose another house in that tab. Opening the page leaves the stored text alone, and the next
   save keeps a copy under `cellar-to-attic.unread`. A tab that already has the game plays on with it.
 
+## Checking your notes
+
+An answer pairs every number with a letter and, where a wire is broken, says which. It **fits** if it
+would have given every heard group in the notebook, including those of partly buzzed trips. Any answer
+counts, not only the house's 200 wirings. Tags, fuses and buzzes that weren't noted are no evidence. A
+wire is **settled** when every fitting answer gives its number the same letter.
+
+"Check my notes" is off when the page opens. It's free, writes no tag and saves nothing. While it's on:
+
+- It counts the settled wires, and marks both ends of each, without showing which goes with which.
+- With the tags in hand, it names and highlights the ends that the picked one could be.
+- It names and marks the ends that could be the broken wire's.
+- It marks each tag that no fitting answer has. For the lowest such number it names the earliest trip
+  that rules the tag out by itself, or else blames the trips together. If each tag could be right, but
+  not all at once, it says so. Switching on is allowed all the same, and costs what it did.
+- While you watch the electrician, it goes by her notebook, as far as she has got.
+
+It offers a pair exactly when some fitting answer has it, so the true pair is never ruled out. What it
+shows depends only on the house, the notebook, the tags and the picked end. All of it reaches a screen
+reader, and no press waits as long as a second for it, even with 30 partly buzzed trips.
+
+The verdict says whether the notes settled every wire, with the check on or off. Lighting a house within
+its target, with every wire settled, earns that house a **seal**, whatever its best score. Nothing else
+earns one, and no later play takes it away. An old save has none until they're earned anew.
+
 ## What it shows
 
 The same goes while you watch the electrician.
@@ -50,6 +75,7 @@ The same goes while you watch the electrician.
   in a row, a tie joins each one's marks: a line under the row, with a dot for each end.
 - A bundle's wires and knot have a color that no other on its floor has. That's its size's color,
   unless it shares its size, and then it's one that no mark ever has.
+- A knot hangs between its own outermost ends wherever there's room.
 - Where several groups share a size, nothing tells, or seems to tell, which heard group is which
   soldered one. How the marks and the notebook look depends only on what you've soldered, heard and
   tagged, and never on the hidden wiring.
