@@ -2,6 +2,7 @@
 // circuit is private, neither can see the wiring except through the buzzer and the main switch.
 import json { Json }
 import ./circuit { Circuit }
+import ./deduction/notes { Notes }
 import ./ends { End, Floor, places }
 import ./hearing { clean_buzz_finds_group, is_clean }
 import ./joints { Group, Joints, Limit, are_in_row, is_snipping, is_soldering }
@@ -77,6 +78,8 @@ pub fn Job.has_break(self) -> Bool { @circuit.wiring.broken is not none }
 pub fn Job.spliced_wire(self) -> Int? {
   if @is_lit { @circuit.wiring.broken } else { none }
 }
+
+pub fn Job.notes(self) -> Notes { Notes { wires: @wires(), has_break: @has_break(), trips: @trips } }
 
 pub fn Job.floor(self) -> Floor {
   if @trips.size % 2 == 0 { :cellar } else { :attic }

@@ -1,0 +1,72 @@
+// What a notebook leaves possible.
+import ../ends { End, places }
+import ../wiring { Wiring }
+import ./end_set { EndSet }
+import ./notes { Notes }
+import ./search { Search }
+
+// `letters` has the attic ends that each cellar end could be.
+pub type Findings { letters: List<EndSet>, broken_below: EndSet, broken_above: EndSet }
+
+pub fn Findings.new(notes: Notes) -> Findings {
+  var found = Findings {
+    letters: List.filled(notes.wires, EndSet()),
+    broken_below: EndSet(),
+    broken_above: EndSet(),
+  }
+
+  var search = Search(notes)
+  for broken in search.clues.breaks() {
+    var choices = search.clues.choices(broken)
+    found.add(search.answer(broken, choices) else continue)
+    for cellar in 0..notes.wires {
+      for attic in 0..notes.wires {
+        if not choices.options[cellar].has(attic) or found.letters[cellar].has(attic) { continue }
+        var paired = copy choices
+        paired.options[cellar] = EndSet.only(attic)
+        if search.answer(broken, paired) is some(answer) {
+          found.add(answer)
+        } else {
+          choices.options[cellar] = choices.options[cellar].minus(EndSet.only(attic))
+        }
+      }
+    }
+  }
+
+  found
+}
+
+fn Findings.add(edit self, answer: Wiring) {
+  for cellar, attic in answer.attic_places {
+    @letters[cellar] = @letters[cellar].plus(EndSet.only(attic))
+  }
+
+  wire = answer.broken else return
+  @broken_below = @broken_below.plus(EndSet.only(wire))
+  @broken_above = @broken_above.plus(EndSet.only(answer.attic_places[wire]))
+}
+
+pub fn Findings.wires(self) -> Size { @letters.size }
+
+pub fn Findings.offers(self, cellar: Int, attic: Int) -> Bool {
+  0 <= cellar < @wires() and @letters[cellar].has(attic)
+}
+
+// Returns the places on the other floor where this end's wire could come out.
+pub fn Findings.partners(self, end: End) -> List<Int> {
+  places(@wires()).filter(far => if end.floor == :cellar {
+    @offers(end.place, far)
+  } else {
+    @offers(far, end.place)
+  })
+}
+
+pub fn Findings.is_settled(self, end: End) -> Bool { @partners(end).size == 1 }
+
+pub fn Findings.settled(self) -> Int {
+  places(@wires()).count(place => @is_settled(End { floor: :cellar, place }))
+}
+
+pub fn Findings.could_be_broken(self, end: End) -> Bool {
+  if end.floor == :cellar { @broken_below.has(end.place) } else { @broken_above.has(end.place) }
+}
