@@ -8,6 +8,7 @@ import ./state/keys
 import ./state/replay
 import ./state/sound
 import ./views/advice { Advice }
+import ./views/check { Check }
 import ./views/help { Help }
 import ./views/job_card { JobCard }
 import ./views/loss_notice { LossNotice }
@@ -19,8 +20,7 @@ import ./views/toolbox { Toolbox }
 import ./views/verdict { Verdict }
 import ./views/ways_out { WaysOut }
 
-// The house shows the electrician's job in place of the player's, while she's being watched.
-live job = replay.showing?.job() else game.job
+live job = replay.job_on_show
 
 view Page() {
   <div class="page dark" on.keydown={keys.press(event)}>
@@ -47,10 +47,13 @@ view Sidebar() {
     </JobCard>
     if replay.showing is some(showing) {
       <Playback showing={showing}/>
+    } else if @job.is_lit {
+      <Verdict job={@job}/>
     } else {
-      if @job.is_lit { <Verdict job={@job}/> } else { <Toolbox/> }
-      <WaysOut/>
+      <Toolbox/>
     }
+    <Check job={@job}/>
+    if replay.showing is none { <WaysOut/> }
     <Notebook job={@job}/>
   </aside>
 }

@@ -80,3 +80,13 @@ pub fn manor_after_two_trips() -> BrowserTab {
   press_ends(tab, "1 2 3 4 5 6 7 8 9 10 11 12 13 14 15")
   tab
 }
+
+pub fn flip_check(tab: BrowserTab) { tab.click("Check my notes") }
+
+// Returns what the check says in its line of this class, if it has one.
+pub fn remark(tab: BrowserTab, line: Str) -> Text { tab.texts(css(".check .{line}")).join("|") }
+
+// Returns the ends that have this flag, with the attic's first.
+pub fn flagged(tab: BrowserTab, flag: Str) -> Text {
+  tab.texts(css(".wire-end:has(.{flag})")).join(" ")
+}

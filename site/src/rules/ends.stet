@@ -19,10 +19,10 @@ pub fn End.name(self) -> Text {
 }
 
 // Returns the names of some ends as a list in a sentence, such as "A, C and F".
-pub fn names(floor: Floor, group: [Int]) -> Text {
+pub fn names(floor: Floor, group: [Int], conjunction: Str = "and") -> Text {
   var words = group.map(place => End { floor, place }.name())
   last = words.pop() else return ""
-  if words.is_empty() { last } else { "{words.join(", ")} and {last}" }
+  if words.is_empty() { last } else { "{words.join(", ")} {conjunction} {last}" }
 }
 
 // Returns the places in a row of `count` ends.

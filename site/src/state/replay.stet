@@ -17,6 +17,9 @@ pub fn Showing.is_over(self) -> Bool { @step == @plan.moves.size }
 pub var showing: Showing? = none
 pub var is_playing = false
 
+// The house shows the electrician's job in place of the player's, while she's being watched.
+pub live job_on_show = @showing?.job() else game.job
+
 table pause_after(move: Move?) -> Duration {
   some(:tag(_, _)) => 600ms
   some(:buzz(_))   => 1.2s

@@ -73,6 +73,11 @@ h3 {
 .cellar .wire-end::after { top: 100% }
 .attic .wire-end::after { bottom: 100%; scale: 1 -1 }
 
+/* The check's flags sit on the edge that the wire leaves by. */
+.flags { --flag-size: max(2cqw, 12px); position: absolute; z-index: 1; display: flex; pointer-events: none }
+.attic .flags { top: calc(-0.4 * var(--flag-size)) }
+.cellar .flags { bottom: calc(-0.4 * var(--flag-size)) }
+
 .caption { margin-left: var(--wall-width); font-size: max(1.45cqw, 10px); text-align: center; color: #cfc8c0 }
 
 .tag {

@@ -3,7 +3,9 @@ import ../rules/ends { End, Floor }
 import ../rules/job { Job }
 import ../state/bench
 import ../state/buzzer
+import ../state/checking
 import ./bundles { Bundles }
+import ./check { BrokenFlag, SettledFlag }
 import ./marks { Marks }
 
 pub view FloorPlan(job: Job, floor: Floor) {
@@ -30,6 +32,9 @@ pub view FloorPlan(job: Job, floor: Floor) {
         for place in 0..job.wires() { <Tag job={job} end={End { floor, place }}/> }
       </div>
     </div>
+    <div class="sr-only" aria-hidden="true">
+      for place in 0..job.wires() { <Description end={End { floor, place }}/> }
+    </div>
   </section>
 }
 
@@ -40,7 +45,7 @@ view EndButton(end: End) {
     class.probed={buzzer.is_probed(end)}
     class.buzzing={buzzer.has_buzzed(end)}
     aria-label="End {end.name()}"
-    aria-describedby="tag-{end.floor.name}-{end.place}"
+    aria-describedby="tag-{end.floor.name}-{end.place} check-{end.floor.name}-{end.place}"
     aria-pressed={bench.picked.has(end)}
     disabled={not bench.can_reach(end)}
     on.click={bench.touch(end)}
@@ -50,7 +55,19 @@ view EndButton(end: End) {
     on.blur={bench.point_at(none)}
   >
     {end.name()}
+    <span class="flags">
+      if checking.is_settled(end) { <SettledFlag/> }
+      if checking.could_be_broken(end) { <BrokenFlag/> }
+    </span>
   </button>
+}
+
+// This tells a screen reader all that the check shows on an end.
+view Description(end: End) {
+  <span id="check-{end.floor.name}-{end.place}">
+    if checking.is_settled(end) { "Settled. " }
+    if checking.could_be_broken(end) { "Could be broken. " }
+  </span>
 }
 
 view Tag(job: Job, end: End) {

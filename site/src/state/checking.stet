@@ -1,0 +1,16 @@
+// The switch that checks the notes, and what it has found. None of this is saved.
+import ../rules/deduction/findings { Findings }
+import ../rules/ends { End }
+import ./replay
+
+pub var is_on = false
+
+// The search runs only when its findings are read, and then not again until the notebook changes.
+live notes = replay.job_on_show.notes()
+pub live findings = Findings(@notes)
+
+pub fn turn(is_on: Bool) { @is_on = is_on }
+
+pub fn is_settled(end: End) -> Bool { @is_on and @findings.is_settled(end) }
+
+pub fn could_be_broken(end: End) -> Bool { @is_on and @findings.could_be_broken(end) }

@@ -1,0 +1,29 @@
+// What the check says about the notes.
+import ../rules/deduction/findings { Findings }
+import ../rules/ends { End, Floor, names, places }
+
+pub fn tally(found: Findings, is_hers: Bool) -> Text {
+  "{if is_hers { "Her" } else { "Your" }} notes settle {found.settled()} of {found.wires()} wires."
+}
+
+// Each floor's ends are in their own order, so this doesn't tell which goes with which.
+pub fn settled_ends(found: Findings) -> Text {
+  lists = Floor.all.map(floor => {
+    settled = places(found.wires()).filter(place => found.is_settled(End { floor, place }))
+    "{names(floor, settled)} in the {floor.name}"
+  })
+  "Settled: {lists.join(", and ")}."
+}
+
+pub fn broken_ends(found: Findings) -> Text {
+  lists = Floor.all.map(floor => {
+    suspects = places(found.wires()).filter(place => found.could_be_broken(End { floor, place }))
+    verb = if suspects.size == 1 { "is" } else { "could be" }
+    "{verb} {one_of(floor, suspects, found.wires())} in the {floor.name}"
+  })
+  "The broken wire {lists.join(", and ")}."
+}
+
+fn one_of(floor: Floor, choices: [Int], wires: Size) -> Text {
+  if choices.size == wires { "any end" } else { names(floor, choices, conjunction: "or") }
+}
