@@ -15,6 +15,7 @@
   --lamp: #ffc857;
   --copper: #f09a5b;
   --buzz: #7df5c8;
+  --candidate: #cdb4ff;
   --clip: #ff5a4d;
 }
 

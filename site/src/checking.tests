@@ -1,8 +1,8 @@
 // What "Check my notes" says of the notebook.
-import test_tabs { BrowserTab, css, open_tab, role }
+import test_tabs { css, open_tab, role }
 import ./player {
-  climb, figures, flagged, flip_check, go_to, manor_after_one_trip, manor_after_two_trips,
-  open_house, press_ends, readout, remark, solder,
+  climb, description, figures, flagged, flip_check, go_to, manor_after_one_trip,
+  manor_after_two_trips, open_house, press_ends, readout, remark, solder,
 }
 
 with test_tabs
@@ -74,12 +74,6 @@ test "the manor's first trip finds one end of the broken wire" {
   flip_check(tab)
   expect remark(tab, "tally") == "Your notes settle 0 of 15 wires."
   expect flagged(tab, "broken") == "E 4 5 6 7 8 9 10 11 12 13 14 15"
-}
-
-// Returns what a screen reader says of an end, after its name and its tag.
-fn description(tab: BrowserTab, end: Str) -> Text {
-  ids = tab.attribute("End {end}", "aria-describedby") else panic("it has a description")
-  tab.texts(css("#{ids.cut(' ').1 else ""}")).join("").trim()
 }
 
 test "its second trip settles that wire, which a screen reader is told too" {

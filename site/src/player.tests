@@ -90,3 +90,9 @@ pub fn remark(tab: BrowserTab, line: Str) -> Text { tab.texts(css(".check .{line
 pub fn flagged(tab: BrowserTab, flag: Str) -> Text {
   tab.texts(css(".wire-end:has(.{flag})")).join(" ")
 }
+
+// Returns what a screen reader says of an end, after its name and its tag.
+pub fn description(tab: BrowserTab, end: Str) -> Text {
+  ids = tab.attribute("End {end}", "aria-describedby") else panic("it has a description")
+  tab.texts(css("#{ids.cut(' ').1 else ""}")).join("").trim()
+}

@@ -53,6 +53,8 @@ h3 {
 .wire-end:disabled { background: #4b4856; color: #e0dce6; opacity: 1 }
 .wire-end:enabled[aria-pressed="true"] { background: var(--lamp); box-shadow: 0 0 14px var(--lamp) }
 
+.wire-end.candidate { border: 2px dashed var(--ink); background: var(--candidate); box-shadow: none }
+
 .floor .cells .wire-end.clipped { background: #4a1512; color: white; box-shadow: inset 0 0 0 3px var(--clip) }
 .floor .cells .wire-end.buzzing { background: var(--buzz); color: var(--ink); box-shadow: 0 0 16px var(--buzz) }
 .wire-end.buzzing { animation: rattle 0.08s 4 }

@@ -44,6 +44,7 @@ view EndButton(end: End) {
     class.clipped={buzzer.is_clipped(end)}
     class.probed={buzzer.is_probed(end)}
     class.buzzing={buzzer.has_buzzed(end)}
+    class.candidate={checking.is_candidate(end)}
     aria-label="End {end.name()}"
     aria-describedby="tag-{end.floor.name}-{end.place} check-{end.floor.name}-{end.place}"
     aria-pressed={bench.picked.has(end)}
@@ -67,6 +68,7 @@ view Description(end: End) {
   <span id="check-{end.floor.name}-{end.place}">
     if checking.is_settled(end) { "Settled. " }
     if checking.could_be_broken(end) { "Could be broken. " }
+    if checking.is_candidate(end) and checking.asked is some(asked) { "Could be {asked.name()}. " }
   </span>
 }
 

@@ -15,6 +15,12 @@ pub fn settled_ends(found: Findings) -> Text {
   "Settled: {lists.join(", and ")}."
 }
 
+pub fn partners(found: Findings, end: End) -> Text {
+  choices = found.partners(end)
+  verb = if choices.size == 1 { "can only be" } else { "could be" }
+  "{end.name()} {verb} {one_of(end.floor.other(), choices, found.wires())}."
+}
+
 pub fn broken_ends(found: Findings) -> Text {
   lists = Floor.all.map(floor => {
     suspects = places(found.wires()).filter(place => found.could_be_broken(End { floor, place }))
