@@ -16,6 +16,7 @@
   --copper: #f09a5b;
   --buzz: #7df5c8;
   --candidate: #cdb4ff;
+  --ruled-out: #b81e3c;
   --clip: #ff5a4d;
 }
 

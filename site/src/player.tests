@@ -53,6 +53,12 @@ pub fn marks(tab: BrowserTab, floor: Str, trip: Int) -> Text {
 // Returns the tags on one floor, from left to right, as in "E C · · · ·".
 pub fn tags(tab: BrowserTab, floor: Str) -> Text { tab.texts(css(".{floor} .tag")).join(" ") }
 
+// Tags 1, 2, 3 and so on with these letters, as in "E C B".
+pub fn write_tags(tab: BrowserTab, letters: Str) {
+  tab.click("Tags")
+  for index, letter in letters.split(' ').list() { press_ends(tab, "{index + 1} {letter}") }
+}
+
 // These are the cottage's wires, with each cellar end before its attic end.
 pub const cottage_wires = "1 E 2 C 3 B 4 A 5 F 6 D"
 

@@ -7,3 +7,4 @@ p .flag { margin-top: calc(0.5lh - 8px) }
 .flag.settled { border-radius: 50%; background: #1f5fd6; color: white; stroke-width: 4 }
 .flag.broken { border-radius: 3px; background: #b4400a; color: white; fill: white; stroke-width: 1 }
 .flag.swatch { border: 2px dashed var(--ink); border-radius: 3px; background: var(--candidate) }
+.flag.crossed { border-radius: 3px; background: var(--ruled-out); color: white; stroke-width: 4 }

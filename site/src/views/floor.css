@@ -92,6 +92,7 @@ h3 {
 }
 
 .tag.blank { background: #ffffff14; color: #aaa }
+.tag.ruled-out { background: linear-gradient(to top right, transparent 46%, #fffa 0 54%, transparent 0) var(--ruled-out); color: white }
 
 /* On a phone, all of an end's cell can be pressed, and the gap between ends is only painted. */
 @media (width < 28rem) {

@@ -66,6 +66,7 @@ view EndButton(end: End) {
 // This tells a screen reader all that the check shows on an end.
 view Description(end: End) {
   <span id="check-{end.floor.name}-{end.place}">
+    if checking.is_ruled_out(end) { "Its tag is ruled out. " }
     if checking.is_settled(end) { "Settled. " }
     if checking.could_be_broken(end) { "Could be broken. " }
     if checking.is_candidate(end) and checking.asked is some(asked) { "Could be {asked.name()}. " }
@@ -75,7 +76,7 @@ view Description(end: End) {
 view Tag(job: Job, end: End) {
   partner = job.tags.partner(end)
 
-  <span id="tag-{end.floor.name}-{end.place}" class="tag" class.blank={partner is none}>
+  <span id="tag-{end.floor.name}-{end.place}" class="tag" class.blank={partner is none} class.ruled-out={checking.is_ruled_out(end)}>
     {partner?.name() else "·"}
   </span>
 }

@@ -1,5 +1,6 @@
 // What the check says about the notes.
 import ../rules/deduction/findings { Findings }
+import ../rules/deduction/objections { Objection }
 import ../rules/ends { End, Floor, names, places }
 
 pub fn tally(found: Findings, is_hers: Bool) -> Text {
@@ -28,6 +29,12 @@ pub fn broken_ends(found: Findings) -> Text {
     "{verb} {one_of(floor, suspects, found.wires())} in the {floor.name}"
   })
   "The broken wire {lists.join(", and ")}."
+}
+
+pub fn explain(objection: Objection) -> Text {
+  :ruled_out(cellar, attic, trip) = objection else return "These tags can't all be right."
+  tag = "{names(:cellar, [cellar])}–{names(:attic, [attic])}"
+  if trip is some(index) { "Trip {index + 1} rules out {tag}." } else { "The trips together rule out {tag}." }
 }
 
 fn one_of(floor: Floor, choices: [Int], wires: Size) -> Text {
