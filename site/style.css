@@ -17,6 +17,7 @@
   --buzz: #7df5c8;
   --candidate: #cdb4ff;
   --ruled-out: #b81e3c;
+  --seal: #ff9db4;
   --clip: #ff5a4d;
 }
 

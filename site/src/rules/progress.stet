@@ -1,6 +1,7 @@
 // All that's kept between visits. A job is saved as its moves, and is rebuilt by the rules, so no
 // saved text can put a house in a state that play couldn't reach.
 import json { Json }
+import ./deduction/findings { Findings }
 import ./houses { House, Seed, wirings_per_house }
 import ./job { Job, Move, are_right }
 
@@ -18,13 +19,18 @@ pub fn Score.bulbs(self) -> Int {
   if @climbs <= @target { 3 } else if @climbs <= @target + 2 { 2 } else { 1 }
 }
 
-// Other files may choose the house, but only the methods here can change a job or a score.
+pub fn deserves_seal(job: Job, target: Int) -> Bool {
+  job.is_lit and job.climbs() <= target and Findings(job.notes()).settled() == job.wires()
+}
+
+// Other files may choose the house, but only the methods here can change a job, a score or a seal.
 pub type Progress {
   // This is the wiring of each house that hasn't been tried yet.
   first_seed: Seed,
   pub house: House = :cottage,
   attempts: Map<House, Attempt> = Map(),
   pub readonly bests: Map<House, Score> = Map(),
+  pub readonly seals: Set<House> = Set(),
 }
 
 pub Progress is Json
@@ -64,7 +70,7 @@ pub spec fn keeps_unseen_work(before: Progress, seen: Snapshot, after: Progress)
   }
 }
 
-// Makes a move in the job that was seen, and records the score if that lights it.
+// Makes a move in the job that was seen, and records the score and any seal if that lights it.
 pub fn Progress.make(edit self, seen: Snapshot, move: Move, target: Size) {
   claim if fails { identical(self, old self) }
   claim keeps_unseen_work(old self, seen, self)
@@ -104,6 +110,7 @@ pub fn Progress.make(edit self, seen: Snapshot, move: Move, target: Size) {
   job.apply(move)
   @attempts.get_or_insert(@house, Attempt { seed: @first_seed }).moves.push(move)
   if not job.is_lit { return }
+  if deserves_seal(job, target) { @seals.add(@house) }
   if @bests.get(@house) is some(best) and best.climbs <= job.climbs() { return }
   @bests[@house] = Score { climbs: job.climbs(), target }
 }

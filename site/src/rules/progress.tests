@@ -1,3 +1,5 @@
+import ../electrician/plan { Plan }
+
 expect [1, 2, 3, 4, 5].map(climbs => Score { climbs, target: 2 }.bulbs()) == [3, 3, 2, 2, 1]
 
 fn Progress.finish_in(edit self, climbs: Int) {
@@ -44,4 +46,21 @@ test "each house keeps its own score, however much better another's is" {
   progress.finish_in(7)
   expect House.all.map(house => progress.bests.get(house)?.climbs else -1)
     == [0, -1, -1, 7, -1, -1, -1]
+}
+
+test "doing as the electrician does seals just that house, and no later play takes it away" {
+  house = each(House.all)
+  var progress = Progress { first_seed: 5, house }
+  plan = Plan(house, 5)
+  for move in plan.moves {
+    expect progress.seals.size == 0
+    progress.make(progress.snapshot(), move, plan.target)
+  }
+
+  for climbs in [0, 9] {
+    progress.rewire(progress.snapshot())
+    progress.finish_in(climbs)
+  }
+
+  expect progress.seals.keys() == [house]
 }

@@ -13,6 +13,7 @@ live saved = storage.slot("cellar-to-attic", Progress(@first_seed))
 pub live house = @saved.value.house
 pub live seed = @saved.value.attempt().seed
 pub live bests = @saved.value.bests
+pub live seals = @saved.value.seals
 pub live snapshot = @saved.value.snapshot()
 pub live job = @saved.value.job()
 pub live plan = Plan(@house, @seed)

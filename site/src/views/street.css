@@ -5,6 +5,10 @@
 .sign.lit { color: var(--lamp) }
 .address { display: grid; gap: 3px; line-height: 1.1 }
 
+.honors { display: flex; align-items: center; gap: 2px; height: 6px }
+.seal { display: flex; color: var(--seal) }
+.seal svg { width: 12px; height: 12px; fill: currentColor }
+
 .bulbs { display: flex; gap: 4px }
 .bulbs i { width: 6px; height: 6px; border-radius: 50%; background: var(--line) }
 .bulbs .lit { background: var(--lamp); box-shadow: 0 0 6px var(--lamp) }

@@ -1,4 +1,4 @@
-// The row of houses to choose from, each with the bulbs that it has earned.
+// The row of houses to choose from, each with the bulbs and the seal that it has earned.
 import icons { Drawing, Icon }
 import widgets/tabs
 import ../rules/houses { House }
@@ -26,7 +26,15 @@ pub view Street() {
     view label(house) {
       earned = game.bests.get(house)?.bulbs() else 0
       <Icon class="sign" class.lit={earned > 0} name={sign(house)}/>
-      <span class="address"><span>{house.title}</span><Bulbs earned={earned}/></span>
+      <span class="address">
+        <span>{house.title}</span>
+        <span class="honors">
+          <Bulbs earned={earned}/>
+          if game.seals.has(house) {
+            <span class="seal" role="img" aria-label="Seal"><Icon name={icons.award}/></span>
+          }
+        </span>
+      </span>
     }
   </tabs.Tabs>
 }

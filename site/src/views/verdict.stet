@@ -2,11 +2,13 @@
 import icons { Icon }
 import ../rules/ends { End }
 import ../rules/job { Job }
-import ../rules/progress { Score }
+import ../rules/progress { Score, deserves_seal }
+import ../state/checking
 import ../state/game
 
 pub view Verdict(job: Job) {
   score = Score { climbs: job.climbs(), target: game.plan.target }
+  open_wires = job.wires() - checking.findings.settled()
 
   <section class="toolbox verdict" aria-label="The house is lit" tabindex="-1" autofocus>
     <div class="award" role="img" aria-label="{score.bulbs()} of 3 bulbs">
@@ -16,6 +18,17 @@ pub view Verdict(job: Job) {
     </div>
     <h3>"Lit in {score.climbs.with_noun("climb", "climbs")}!"</h3>
     <p>{comparison(score)}</p>
+    <p class="certainty">
+      if open_wires == 0 {
+        "Your notes settled every wire."
+      } else {
+        "Your notes left {open_wires.with_noun("wire", "wires")} open."
+      }
+    </p>
+    // A job that was lit before there were seals may deserve one that it was never given.
+    if game.seals.has(game.house) and deserves_seal(job, score.target) {
+      <p class="seal"><Icon name={icons.award}/>"That earns this house its seal."</p>
+    }
     if job.spliced_wire() is some(place) {
       end = End { floor: :cellar, place }
       if job.tags.partner(end) is some(top) {
