@@ -134,3 +134,10 @@ test "while the electrician works, it goes by her notebook as far as she has got
   tab.click("Done")
   expect remark(tab, "remarks") == "Your notes settle 0 of 15 wires."
 }
+
+test "the help explains the check and the seal" {
+  tab = open_house("cottage")
+  tab.click("How to play")
+  expect tab.has_text(css(".help"), "Check my notes is a free switch")
+  expect tab.has_text(css(".help"), "the house earns a seal, which is yours to keep.")
+}

@@ -75,3 +75,19 @@ test "nothing is offered with the check off, or for an end that's picked with th
   press_ends(tab, "1")
   expect remark(tab, "partners") == "" and tab.count(css(".candidate")) == 0
 }
+
+test "a phone shows both rows of ends, the count and what an end could be, all at once" {
+  set_time_limit(120s)
+  tab = manor_after_two_trips()
+  flip_check(tab)
+  tab.click("Tags")
+  if each(false, true) { press_ends(tab, "1 C") }
+  expect ask(tab, "1")[0] == "1 could be A or G."
+  tab.resize(390, 800)
+  tab.scroll_by(css("html"), 0.0, tab.bounding_box("End A").y - 10.0)
+  expect not tab.overflows_horizontally(css("html"))
+  toolbox = tab.bounding_box(css(".toolbox"))
+  for box in tab.bounding_boxes(css(".wire-end, .tally, .partners")) {
+    expect 0.0 <= box.y <= 800.0 - box.height and not box.overlaps(toolbox)
+  }
+}

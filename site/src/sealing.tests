@@ -172,3 +172,11 @@ test "a tab that hasn't heard of a seal doesn't save over it" {
   tab.reload()
   expect figures(tab)[0] == "1" and sealed(tab) == "Mill"
 }
+
+test "a street of seals fits a phone" {
+  set_time_limit(120s)
+  seals = House.all.map(house => "\"{house.name}\"").join(",")
+  tab = open_save("\{\"first_seed\":0,\"seals\":[{seals}]}")
+  tab.resize(375, 800)
+  expect tab.count(css(".street .seal")) == 7 and not tab.overflows_horizontally(css(".street"))
+}

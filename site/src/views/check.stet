@@ -23,12 +23,12 @@ view Remarks(has_break: Bool) {
 
   <p class="tally"><SettledFlag/>{remarks.tally(found, replay.showing is not none)}</p>
   if found.settled() > 0 { <p class="sr-only">{remarks.settled_ends(found)}</p> }
+  if checking.asked is some(end) {
+    <p class="partners"><span class="flag swatch"></span>{remarks.partners(found, end)}</p>
+  }
   if has_break { <p class="suspects"><BrokenFlag/>{remarks.broken_ends(found)}</p> }
   if checking.objection is some(objection) {
     <p class="objection"><Icon class="flag crossed" name={icons.x}/>{remarks.explain(objection)}</p>
-  }
-  if checking.asked is some(end) {
-    <p class="partners"><span class="flag swatch"></span>{remarks.partners(found, end)}</p>
   }
 }
 

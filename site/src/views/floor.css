@@ -77,8 +77,8 @@ h3 {
 
 /* The check's flags sit on the edge that the wire leaves by. */
 .flags { --flag-size: max(2cqw, 12px); position: absolute; z-index: 1; display: flex; pointer-events: none }
-.attic .flags { top: calc(-0.4 * var(--flag-size)) }
-.cellar .flags { bottom: calc(-0.4 * var(--flag-size)) }
+.attic .flags { top: calc(-0.55 * var(--flag-size)) }
+.cellar .flags { bottom: calc(-0.55 * var(--flag-size)) }
 
 .caption { margin-left: var(--wall-width); font-size: max(1.45cqw, 10px); text-align: center; color: #cfc8c0 }
 
@@ -92,7 +92,7 @@ h3 {
 }
 
 .tag.blank { background: #ffffff14; color: #aaa }
-.tag.ruled-out { background: linear-gradient(to top right, transparent 46%, #fffa 0 54%, transparent 0) var(--ruled-out); color: white }
+.tag.ruled-out { background: linear-gradient(to top right, transparent 46%, var(--ink) 0 54%, transparent 0) var(--ruled-out); color: white }
 
 /* On a phone, all of an end's cell can be pressed, and the gap between ends is only painted. */
 @media (width < 28rem) {

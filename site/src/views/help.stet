@@ -34,9 +34,17 @@ pub view Help() {
           <b>"Tag "</b>
           "every wire, and switch on. A wrong tag blows a fuse, which costs {climbs_per_fuse} climbs."
         </li>
+        <li>
+          <b>"Check my notes "</b>
+          "is a free switch, which works out what your notebook proves. A wire is settled when only one letter fits its number. The check marks the ends of settled wires, those that could be broken, and any tag that's ruled out. With the tags in hand, pick an end to see what it could be."
+        </li>
       </ul>
       <p>
         "An electrician has done your house already, and her climbs are the target. Meet it for three bulbs, or come within two climbs for two."
+      </p>
+      <p>
+        "Meet it with every wire settled by your notes, and the house earns a "<b>"seal"</b>
+        ", which is yours to keep. Using the check doesn't forfeit it."
       </p>
       <shortcuts.Sheet class="wide-only" commands={keys.commands}/>
       <footer><button class="primary" on.click={@is_open = false}>"Back to work"</button></footer>

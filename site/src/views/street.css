@@ -7,7 +7,7 @@
 
 .honors { display: flex; align-items: center; gap: 2px; height: 6px }
 .seal { display: flex; color: var(--seal) }
-.seal svg { width: 12px; height: 12px; fill: currentColor }
+.rosette { width: 12px; height: 12px; fill: currentColor }
 
 .bulbs { display: flex; gap: 4px }
 .bulbs i { width: 6px; height: 6px; border-radius: 50%; background: var(--line) }

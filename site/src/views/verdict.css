@@ -7,4 +7,4 @@ p { margin: 0 }
 .award .lit { color: var(--lamp); fill: #ffc85766; filter: drop-shadow(0 0 8px var(--lamp)) }
 
 .seal { display: flex; justify-content: center; align-items: center; gap: 0.4rem; font-weight: 700; color: var(--seal) }
-.seal svg { width: 1.75rem; height: 1.75rem; fill: currentColor; fill-opacity: 0.35 }
+.rosette { width: 1.75rem; height: 1.75rem; fill: currentColor; fill-opacity: 0.35 }
