@@ -79,7 +79,9 @@ pub fn Job.spliced_wire(self) -> Int? {
   if @is_lit { @circuit.wiring.broken } else { none }
 }
 
-pub fn Job.notes(self) -> Notes { Notes { wires: @wires(), has_break: @has_break(), trips: @trips } }
+pub fn Job.notes(self) -> Notes {
+  Notes { wires: @wires(), has_break: @has_break(), trips: @trips }
+}
 
 pub fn Job.floor(self) -> Floor {
   if @trips.size % 2 == 0 { :cellar } else { :attic }

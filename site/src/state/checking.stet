@@ -15,7 +15,11 @@ live tags = replay.job_on_show.tags
 pub live objection = objections.objection(@notes, @findings, @tags)
 
 // This is the end that's held for a tag, while the check is on.
-pub live asked: End? = if @is_on and bench.is_at_work and bench.tool == :tags { bench.picked.first() } else { none }
+pub live asked: End? = if @is_on and bench.is_at_work and bench.tool == :tags {
+  bench.picked.first()
+} else {
+  none
+}
 
 pub fn turn(is_on: Bool) { @is_on = is_on }
 

@@ -8,7 +8,12 @@ import ../words/remarks
 pub view Check(job: Job) {
   <section class="check" aria-label="The check">
     <label>
-      <input type="checkbox" role="switch" checked={checking.is_on} on.change={checking.turn(checked)}/>
+      <input
+        type="checkbox"
+        role="switch"
+        checked={checking.is_on}
+        on.change={checking.turn(checked)}
+      />
       "Check my notes"
     </label>
     <div class="remarks" aria-live="polite">
@@ -26,7 +31,9 @@ view Remarks(has_break: Bool) {
   if checking.asked is some(end) {
     <p class="partners"><span class="flag swatch"></span>{remarks.partners(found, end)}</p>
   }
-  if has_break { <p class="suspects"><BrokenFlag/>{remarks.broken_ends(found)}</p> }
+  if has_break {
+    <p class="suspects"><BrokenFlag/>{remarks.broken_ends(found)}</p>
+  }
   if checking.objection is some(objection) {
     <p class="objection"><Icon class="flag crossed" name={icons.x}/>{remarks.explain(objection)}</p>
   }

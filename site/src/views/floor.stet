@@ -76,7 +76,12 @@ view Description(end: End) {
 view Tag(job: Job, end: End) {
   partner = job.tags.partner(end)
 
-  <span id="tag-{end.floor.name}-{end.place}" class="tag" class.blank={partner is none} class.ruled-out={checking.is_ruled_out(end)}>
+  <span
+    id="tag-{end.floor.name}-{end.place}"
+    class="tag"
+    class.blank={partner is none}
+    class.ruled-out={checking.is_ruled_out(end)}
+  >
     {partner?.name() else "·"}
   </span>
 }

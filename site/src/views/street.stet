@@ -31,7 +31,9 @@ pub view Street() {
         <span class="honors">
           <Bulbs earned={earned}/>
           if game.seals.has(house) {
-            <span class="seal" role="img" aria-label="Seal"><Icon class="rosette" name={icons.award}/></span>
+            <span class="seal" role="img" aria-label="Seal">
+              <Icon class="rosette" name={icons.award}/>
+            </span>
           }
         </span>
       </span>

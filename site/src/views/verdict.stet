@@ -27,7 +27,9 @@ pub view Verdict(job: Job) {
     </p>
     // A job that was lit before there were seals may deserve one that it was never given.
     if game.seals.has(game.house) and deserves_seal(job, score.target) {
-      <p class="seal"><Icon class="rosette" name={icons.award}/>"That earns this house its seal."</p>
+      <p class="seal">
+        <Icon class="rosette" name={icons.award}/>"That earns this house its seal."
+      </p>
     }
     if job.spliced_wire() is some(place) {
       end = End { floor: :cellar, place }

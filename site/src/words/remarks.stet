@@ -13,6 +13,7 @@ pub fn settled_ends(found: Findings) -> Text {
     settled = places(found.wires()).filter(place => found.is_settled(End { floor, place }))
     "{names(floor, settled)} in the {floor.name}"
   })
+
   "Settled: {lists.join(", and ")}."
 }
 
@@ -28,13 +29,18 @@ pub fn broken_ends(found: Findings) -> Text {
     verb = if suspects.size == 1 { "is" } else { "could be" }
     "{verb} {one_of(floor, suspects, found.wires())} in the {floor.name}"
   })
+
   "The broken wire {lists.join(", and ")}."
 }
 
 pub fn explain(objection: Objection) -> Text {
   :ruled_out(cellar, attic, trip) = objection else return "These tags can't all be right."
   tag = "{names(:cellar, [cellar])}–{names(:attic, [attic])}"
-  if trip is some(index) { "Trip {index + 1} rules out {tag}." } else { "The trips together rule out {tag}." }
+  if trip is some(index) {
+    "Trip {index + 1} rules out {tag}."
+  } else {
+    "The trips together rule out {tag}."
+  }
 }
 
 fn one_of(floor: Floor, choices: [Int], wires: Size) -> Text {

@@ -42,3 +42,11 @@ pub fn EndSet.within(self, other: EndSet) -> EndSet { EndSet { bits: @bits & oth
 
 expect EndSet.matching(15, place => place % 7 == 0).minus(EndSet.only(0)).first() == 7
 expect EndSet.only(15).plus(EndSet.only(3)).size() == 2 and not EndSet.only(3).has(-1)
+
+pub fn EndSet.row(count: Size) -> EndSet {
+  require count <= widest_row
+
+  EndSet { bits: u16((1 << count) - 1) }
+}
+
+pub fn EndSet.without(self, place: Int) -> EndSet { @minus(EndSet.only(place)) }

@@ -1,9 +1,8 @@
 // What a notebook leaves possible.
 import ../ends { End, places }
-import ../wiring { Wiring }
 import ./end_set { EndSet }
 import ./notes { Notes }
-import ./search { Search }
+import ./search { Pin, Search }
 
 // `letters` has the attic ends that each cellar end could be.
 pub type Findings { letters: List<EndSet>, broken_below: EndSet, broken_above: EndSet }
@@ -16,19 +15,17 @@ pub fn Findings.new(notes: Notes) -> Findings {
   }
 
   var search = Search(notes)
-  for broken in search.clues.breaks() {
-    var choices = search.clues.choices(broken)
-    found.add(search.answer(broken, choices) else continue)
-    for cellar in 0..notes.wires {
-      for attic in 0..notes.wires {
-        if not choices.options[cellar].has(attic) or found.letters[cellar].has(attic) { continue }
-        var paired = copy choices
-        paired.options[cellar] = EndSet.only(attic)
-        if search.answer(broken, paired) is some(answer) {
-          found.add(answer)
-        } else {
-          choices.options[cellar] = choices.options[cellar].minus(EndSet.only(attic))
-        }
+  gap = notes.wires
+  for place in 0..gap {
+    found.look_for([Pin { cellar: place, attic: gap }], edit search)
+    found.look_for([Pin { cellar: gap, attic: place }], edit search)
+  }
+
+  for cellar in 0..gap {
+    for attic in 0..gap {
+      if not found.offers(cellar, attic) { found.look_for([Pin { cellar, attic }], edit search) }
+      if not found.offers(cellar, attic) {
+        found.look_for([Pin { cellar, attic: gap }, Pin { cellar: gap, attic }], edit search)
       }
     }
   }
@@ -36,7 +33,8 @@ pub fn Findings.new(notes: Notes) -> Findings {
   found
 }
 
-fn Findings.add(edit self, answer: Wiring) {
+fn Findings.look_for(edit self, pins: [Pin], edit search: Search) {
+  answer = search.find(pins) else return
   for cellar, attic in answer.attic_places {
     @letters[cellar] = @letters[cellar].plus(EndSet.only(attic))
   }

@@ -5,6 +5,7 @@ import ../ends { Floor }
 import ../houses { House }
 import ../job { Job }
 import ./model { fitting_answers, random_play }
+import ../wiring { Wiring }
 
 fn place_of(answer: Wiring, wire: Int, floor: Floor) -> Int {
   if floor == :cellar { wire } else { answer.attic_places[wire] }
@@ -71,4 +72,21 @@ test "the electrician's notes settle nothing at first, and every wire by the end
   (house, seed) = (each(House.all), each(0, 199))
   expect Findings(house.job(seed).notes()).settled() == 0
   expect Findings(house.job(seed).after(Plan(house, seed).moves).notes()).settled() == house.wires
+}
+
+test "however little is buzzed, on up to thirty trips, the true wires are never ruled out" {
+  set_time_limit(120s)
+  (house, trips) = (each(House.all), each(1, 4, 30))
+  var rng = random.new(trips)
+  for seed in 0..10 {
+    found = Findings(random_play(house.job(seed), trips, 2, edit rng).notes())
+    truth = house.wiring(seed)
+    for cellar, attic in truth.attic_places {
+      expect found.offers(cellar, attic)
+      if truth.broken == cellar {
+        expect found.could_be_broken(End { floor: :cellar, place: cellar })
+        expect found.could_be_broken(End { floor: :attic, place: attic })
+      }
+    }
+  }
 }

@@ -4,27 +4,31 @@ import ./choices { Choices }
 import ./end_set { EndSet }
 import ./notes { Notes }
 
+// The ends that one buzz ties together, or the gap if it may have been the broken wire's doing.
 data Heard { floor: Floor, ends: EndSet }
 
-pub type Guesser { groups: List<Heard> }
+// `setbacks` counts the dead ends that each end has led to, floor by floor.
+pub type Guesser { groups: List<Heard>, setbacks: List<List<Int>> }
 
 pub fn Guesser.new(notes: Notes) -> Guesser {
   var groups = Set<Heard>()
   for trip in notes.trips {
     for group in trip.heard {
       ends = EndSet.matching(notes.wires, place => group.has(place))
-      if group.size > 1 { groups.add(Heard { floor: trip.from.other(), ends }) }
+      groups.add(Heard { floor: trip.from.other(), ends })
+      groups.add(Heard { floor: trip.from, ends: EndSet.only(notes.wires) })
     }
   }
 
-  Guesser { groups: groups.keys() }
+  Guesser { groups: groups.keys(), setbacks: List.filled(2, List.filled(notes.wires + 1, 0)) }
 }
 
-// Returns an open cellar end and one of its options. Only a heard group that has no end placed yet
-// can still lead to a dead end, so this starts from an end that's in many of those and has few
+pub fn Guesser.blame(edit self, end: End) { @setbacks[Int(end.floor)][end.place] += 1 }
+
+// Returns the open end to place next. Only a heard group that has no end placed yet can still lead
+// to a dead end, so this favors an end that's in many of those, has often failed and has few
 // options.
-pub fn Guesser.next(self, choices: Choices) -> (Int, Int) {
-  wires = choices.options.size
+pub fn Guesser.next(self, choices: Choices) -> End {
   var free = EndSet()
   for options in choices.options { free = free.plus(options) }
 
@@ -32,26 +36,26 @@ pub fn Guesser.next(self, choices: Choices) -> (Int, Int) {
   var best_weight = 0, best_count = 1
   for floor in Floor.all {
     open = if floor == :cellar { choices.open } else { free }
-    var weights = List.filled(wires, 0)
+    var weights = List.filled(choices.options.size, 0)
     for group in @groups {
       if group.floor != floor or not group.ends.minus(open).is_empty() { continue }
-      for place in 0..wires {
+      for place in 0..weights.size {
         if group.ends.has(place) { weights[place] += 1 }
       }
     }
 
-    for place, weight in weights {
+    for place, groups in weights {
       if not open.has(place) { continue }
       end = End { floor, place }
-      count = partners(choices, end).size()
-      if count == 1 { return pair(choices, end) }
+      (weight, count) = (groups * (1 + @setbacks[Int(floor)][place]), partners(choices, end).size())
+      if count == 1 { return end }
       if weight * best_count > best_weight * count {
         (best, best_weight, best_count) = (end, weight, count)
       }
     }
   }
 
-  pair(choices, best)
+  best
 }
 
 fn partners(choices: Choices, end: End) -> EndSet {
@@ -59,7 +63,8 @@ fn partners(choices: Choices, end: End) -> EndSet {
   EndSet.matching(choices.options.size, cellar => choices.options[cellar].has(end.place))
 }
 
-fn pair(choices: Choices, end: End) -> (Int, Int) {
+// Returns the cellar and attic places of a pair that's still open to this end.
+pub fn pair(choices: Choices, end: End) -> (Int, Int) {
   partner = partners(choices, end).first() else panic("an end with no option is a crowd")
   if end.floor == :cellar { (end.place, partner) } else { (partner, end.place) }
 }

@@ -39,7 +39,10 @@ pub fn random_play(take job: Job, trips: Int, most_buzzes: Int, edit rng: random
   for _ in 0..trips {
     pile_count = 2 + rng.below(ends.size - 1)
     piles = ends.map(_ => rng.below(pile_count))
-    for pile in 0..pile_count { job = job.after_one(:solder(ends.filter(end => piles[end] == pile))) }
+    for pile in 0..pile_count {
+      job = job.after_one(:solder(ends.filter(end => piles[end] == pile)))
+    }
+
     job.apply(:climb)
     if rng.below(5) > 0 { job.apply(:snip(ends)) }
     for _ in 0..rng.below(most_buzzes + 1) { job.apply(:buzz(rng.below(ends.size))) }

@@ -1,10 +1,9 @@
 // What the notes have against the player's tags.
 import ../ends { places }
 import ../tags { Tags }
-import ./end_set { EndSet }
 import ./findings { Findings }
 import ./notes { Notes }
-import ./search { Search }
+import ./search { Pin, Search }
 
 // `trip` is the index of the earliest trip that rules the tag out by itself, if any does.
 pub type Objection = ruled_out(cellar: Int, attic: Int, trip: Int?) | not_together
@@ -27,19 +26,15 @@ fn blamed_trip(notes: Notes, cellar: Int, attic: Int) -> Int? {
 }
 
 fn can_all_be_right(notes: Notes, tags: Tags) -> Bool {
-  wanted = List.filled_by(
-    notes.wires,
-    cellar => EndSet.matching(notes.wires, attic => (tags.pairs.get(cellar) else attic) == attic),
-  )
   var search = Search(notes)
-  for broken in search.clues.breaks() {
-    if broken.cellar.first() is some(wire) and wanted[wire].within(broken.attic).is_empty() {
-      continue
-    }
+  gap = notes.wires
+  for broken in 0..=gap {
+    pins = tags.pairs.map((cellar, attic) => Pin {
+      cellar: if cellar == broken { gap } else { cellar },
+      attic,
+    })
 
-    var choices = search.clues.choices(broken)
-    for cellar, edit options in choices.options { options = options.within(wanted[cellar]) }
-    if search.answer(broken, choices) is not none { return true }
+    if search.find(pins + [Pin { cellar: broken, attic: gap }]) is not none { return true }
   }
 
   false
