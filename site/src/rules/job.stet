@@ -2,7 +2,7 @@
 // circuit is private, neither can see the wiring except through the buzzer and the main switch.
 import json { Json }
 import ./circuit { Circuit }
-import ./deduction/notes { Notes }
+import ./deduction/notes { Notes, fits }
 import ./ends { End, Floor, places }
 import ./hearing { clean_buzz_finds_group, is_clean }
 import ./joints { Group, Joints, Limit, are_in_row, is_snipping, is_soldering }
@@ -80,7 +80,26 @@ pub fn Job.spliced_wire(self) -> Int? {
 }
 
 pub fn Job.notes(self) -> Notes {
-  Notes { wires: @wires(), has_break: @has_break(), trips: @trips }
+  claim identical(result.trips, @trips)
+    and result.wires == @wires()
+    and result.has_break == @has_break()
+
+  // The true wiring always fits, so nothing that's true is ever ruled out.
+  claim result.fit(@circuit.wiring)
+
+  Notes(@wires(), @has_break(), @trips)
+}
+
+// The notes leave each number just one letter.
+pub spec fn Job.is_settled(self) -> Bool {
+  every first: Wiring {
+    every second: Wiring {
+      if fits(first, @wires(), @has_break(), @trips)
+          and fits(second, @wires(), @has_break(), @trips) {
+        every cellar in 0..@wires() { first.attic_places[cellar] == second.attic_places[cellar] }
+      }
+    }
+  }
 }
 
 pub fn Job.floor(self) -> Floor {

@@ -20,6 +20,8 @@ pub fn Score.bulbs(self) -> Int {
 }
 
 pub fn deserves_seal(job: Job, target: Int) -> Bool {
+  claim result == (job.is_lit and job.climbs() <= target and job.is_settled())
+
   job.is_lit and job.climbs() <= target and Findings(job.notes()).settled() == job.wires()
 }
 
@@ -32,11 +34,15 @@ pub type Progress {
   pub readonly bests: Map<House, Score> = Map(),
   pub readonly seals: Set<House> = Set(),
 }
+  // No play takes a seal away.
+  claim every method {
+    every house in old @seals { @seals.has(house) }
+  }
 
 pub Progress is Json
 
 pub fn Progress.new(first_seed: Seed) -> Progress {
-  claim result.bests.size == 0 and result.attempts.size == 0
+  claim result.bests.size == 0 and result.attempts.size == 0 and result.seals.size == 0
 
   Progress { first_seed }
 }
@@ -105,6 +111,13 @@ pub fn Progress.make(edit self, seen: Snapshot, move: Move, target: Size) {
     move == :switch_on and old are_right(@job().tags, @house.wiring(@attempt().seed))
   }
 
+  // A house is sealed exactly when it's lit within the target, with every wire settled. No seal is
+  // lost.
+  spec is_sure = done.is_lit and done.climbs() <= target and done.is_settled()
+  claim every house: House {
+    @seals.has(house) == (old @seals.has(house) or (succeeds and house == @house and is_sure))
+  }
+
   if seen != @snapshot() { fail Outdated {} }
   var job = @job()
   job.apply(move)
@@ -118,7 +131,7 @@ pub fn Progress.make(edit self, seen: Snapshot, move: Move, target: Size) {
 // Throws away the job that was seen, and starts its house again with the next wiring.
 pub fn Progress.rewire(edit self, seen: Snapshot) {
   claim keeps_unseen_work(old self, seen, self)
-  claim identical(@bests, old @bests)
+  claim identical(@bests, old @bests) and identical(@seals, old @seals)
   claim succeeds == (seen == old @snapshot())
   claim if fails { identical(self, old self) }
   claim if succeeds {

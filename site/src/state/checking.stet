@@ -12,7 +12,7 @@ live notes = replay.job_on_show.notes()
 pub live findings = Findings(@notes)
 
 live tags = replay.job_on_show.tags
-pub live objection = objections.objection(@notes, @findings, @tags)
+pub live objection = objections.objection(@findings, @tags)
 
 // This is the end that's held for a tag, while the check is on.
 pub live asked: End? = if @is_on and bench.is_at_work and bench.tool == :tags {

@@ -65,6 +65,10 @@ fn partners(choices: Choices, end: End) -> EndSet {
 
 // Returns the cellar and attic places of a pair that's still open to this end.
 pub fn pair(choices: Choices, end: End) -> (Int, Int) {
+  claim choices.open.has(result.0) and choices.options[result.0].has(result.1)
+
   partner = partners(choices, end).first() else panic("an end with no option is a crowd")
-  if end.floor == :cellar { (end.place, partner) } else { (partner, end.place) }
+  (cellar, attic) = if end.floor == :cellar { (end.place, partner) } else { (partner, end.place) }
+  if not choices.open.has(cellar) { panic("only an open end has options") }
+  (cellar, attic)
 }

@@ -1,7 +1,6 @@
 import random
+import ../ends { places }
 import ../job { Job }
-import ../trips { Trip }
-import ../wiring { Wiring }
 import ./model { fitting_answers, random_play }
 
 fn some_answer_has(job: Job, trips: [Trip], cellar: Int, attic: Int) -> Bool {
@@ -38,7 +37,7 @@ test "on five wires, it objects just as trying every answer does" {
       job.apply(:tag(cellar, choices[rng.below(choices.size)]))
     }
 
-    said = objection(job.notes(), found, job.tags)
+    said = objection(found, job.tags)
     expect said == plain_objection(job)
     kinds.add(match said {
       none => "none"
