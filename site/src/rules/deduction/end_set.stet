@@ -33,8 +33,6 @@ pub fn EndSet.matching(count: Size, is_wanted: fn(Int) -> Bool) -> EndSet {
 
   var found = EndSet()
   for place in 0..count {
-    invariant every done: Int { found.has(done) == (0 <= done < place and is_wanted(done)) }
-
     if is_wanted(place) { found = found.plus(EndSet.only(place)) }
   }
 

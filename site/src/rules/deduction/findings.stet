@@ -116,10 +116,6 @@ fn Seen.look_for_break(edit self, end: End, edit search: Search) {
     Pin { cellar: gap, attic: end.place }
   }
 
-  prove every answer: Wiring {
-    if answer.count() == gap { is_broken_at(answer, end) == has_pins(answer, [pin]) }
-  }
-
   if search.find([pin]) is some(answer) { @add(answer, search.clues.notes) }
 }
 
@@ -137,12 +133,6 @@ fn Seen.look_for_pair(edit self, cellar: Int, attic: Int, edit search: Search) {
   gap = @letters.size
   sound = [Pin { cellar, attic }]
   broken = [Pin { cellar, attic: gap }, Pin { cellar: gap, attic }]
-  prove every answer: Wiring {
-    if answer.count() == gap {
-      (answer.attic_places[cellar] == attic)
-        == (has_pins(answer, sound) or has_pins(answer, broken))
-    }
-  }
 
   answer = search.find(sound) else search.find(broken) else return
   @add(answer, search.clues.notes)

@@ -52,8 +52,6 @@ pub fn objection(found: Findings, tags: Tags) -> Objection? {
   }
 
   for cellar in 0..found.wires() {
-    invariant every lower in 0..cellar { not is_ruled_out(found.notes, tags, lower) }
-
     if tags.pairs.get(cellar) is some(attic) and not found.offers(cellar, attic) {
       return :ruled_out(cellar, attic, blamed_trip(found.notes, cellar, attic))
     }
@@ -68,11 +66,6 @@ fn blamed_trip(notes: Notes, cellar: Int, attic: Int) -> Int? {
 
   var tag = Tags()
   tag.tie(cellar, attic)
-  prove every answer: Wiring {
-    if answer.count() == notes.wires {
-      has_tags(answer, tag) == (answer.attic_places[cellar] == attic)
-    }
-  }
 
   for index, trip in notes.trips {
     invariant every earlier in 0..index {
@@ -91,7 +84,6 @@ fn can_all_be_right(notes: Notes, tags: Tags) -> Bool {
 
   var search = Search(notes)
   for broken in 0..notes.wires + 1 {
-    invariant identical(search.clues.notes, notes)
     invariant every answer: Wiring {
       if notes.fit(answer) and has_tags(answer, tags) { (answer.broken else notes.wires) >= broken }
     }

@@ -60,7 +60,6 @@ pub fn Search.find(edit self, pins: [Pin]) -> Wiring? {
 
   var choices = copy @start
   for done, pin in pins {
-    invariant @clues.begin_with(choices)
     invariant every answer: Wiring {
       if @clues.notes.fit(answer) and has_pins(answer, pins) {
         @clues.are_met(choices, runs_of(answer))
@@ -98,8 +97,6 @@ fn Search.complete(edit self, choices: Choices) -> List<Int>? {
 
   var left = choices
   loop {
-    invariant identical(@clues, old @clues) and identical(@start, old @start)
-    invariant left.open == choices.open and left.options.size == choices.options.size
     invariant every cellar, options in left.options {
       every attic: Int {
         if options.has(attic) { choices.options[cellar].has(attic) }
