@@ -1,9 +1,17 @@
 // What the check has against the tags.
+import json
+import random
 import test_tabs { BrowserTab, css }
 import ./player {
-  climb, description, figures, flip_check, manor_after_two_trips, open_house, press_ends, readout,
-  remark, solder, write_tags,
+  climb, description, figures, flip_check, manor_after_two_trips, open_house, open_save, press_ends,
+  readout, remark, solder, write_tags,
 }
+import ./rules/deduction/findings { Findings }
+import ./rules/deduction/objections { objection }
+import ./rules/ends { End, places }
+import ./rules/houses { House }
+import ./rules/job { Move }
+import ./words/remarks
 
 with test_tabs
 
@@ -63,4 +71,36 @@ test "tags that fit the notes can still be wrong, and the fuse is no evidence" {
   tab.click("Switch on")
   expect readout(tab).starts_with("Bang! 14 tags are wrong.")
   expect remark(tab, "tally") == "Your notes settle 1 of 15 wires." and doubts(tab) == ["", ""]
+}
+
+// The other tests of the search run in native code, but players get it from the page's JavaScript.
+test "after thirty trips with a buzz on each, the page says what native code does" {
+  set_time_limit(120s)
+  var rng = random.new(0), moves = List<Move>()
+  for _ in 0..30 {
+    var ends = places(15)
+    rng.shuffle(edit ends)
+    for bundle in ends.chunks(3) { moves.push(:solder(bundle.sorted())) }
+    moves.extend([:climb, :snip(places(15)), :buzz(rng.below(15))])
+  }
+
+  attempt = "[\"manor\",\{\"seed\":0,\"moves\":{json.encode(moves)}}]"
+  tab = open_save("\{\"first_seed\":0,\"house\":\"manor\",\"attempts\":[{attempt}]}")
+  var job = House.manor.job(0).after(moves)
+  found = Findings(job.notes())
+  flip_check(tab)
+  expect remark(tab, "tally") == remarks.tally(found, false)
+  expect remark(tab, "suspects") == remarks.broken_ends(found)
+
+  tab.click("Tags")
+  var said = Set<Text>()
+  for attic in 0..5 {
+    press_ends(tab, "1 {End { floor: :attic, place: attic }.name()}")
+    job.apply(:tag(0, attic))
+    expect remark(tab, "objection")
+      == (objection(found, job.tags).map(doubt => remarks.explain(doubt)) else "")
+    said.add(remark(tab, "objection"))
+  }
+
+  expect said.keys().any(words => words.starts_with("The trips together"))
 }

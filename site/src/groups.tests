@@ -1,8 +1,8 @@
 // Groups of one size can be told apart, but not matched between the floors.
 import test_tabs { BrowserTab, css }
 import ./player {
-  climb, manor_after_one_trip, manor_after_two_trips, marks, open_house, open_save, press_ends,
-  solder,
+  climb, flip_check, manor_after_one_trip, manor_after_two_trips, marks, open_house, open_save,
+  press_ends, solder,
 }
 import ./rules/ends { End, Floor, places }
 import ./rules/houses { House, wirings_per_house }
@@ -79,6 +79,7 @@ test "wirings that sound alike look alike, though their pairs match up different
 
   // This has the page for each attic pair that 1 and 2 can turn out to be.
   var pages = Map<Int, Text>()
+  is_checked = each(false, true)
   for seed in 0..wirings_per_house {
     wires = House.cottage.wiring(seed).attic_places
     pair = min(wires[0], wires[1])
@@ -89,6 +90,12 @@ test "wirings that sound alike look alike, though their pairs match up different
     press_ends(tab, "A B C D E F")
     tab.click("Tags")
     press_ends(tab, "1 E")
+    if is_checked {
+      flip_check(tab)
+      press_ends(tab, "2 A 3")
+      expect tab.count(css(".candidate")) == 6
+    }
+
     pages[pair] =
       tab.screen() + [".attic", ".cellar", ".notebook"].map(part => looks(tab, part)).join("")
     tab.close()

@@ -7,8 +7,8 @@ import ../job { Job }
 import ../joints { Group }
 import ./model { random_play }
 
-// Chromium takes about a fifth of a second over this many.
-const most_dead_ends = 30_000
+// Chromium takes about half a second over this many.
+const most_dead_ends = 15_000
 
 fn dead_ends_of(job: Job) -> Int {
   var search = Search(job.notes())
