@@ -55,7 +55,7 @@ wire is **settled** when every fitting answer gives its number the same letter.
 - It marks each tag that no fitting answer has. For the lowest such number it names the earliest trip
   that rules the tag out by itself, or else blames the trips together. If each tag could be right, but
   not all at once, it says so. Switching on is allowed all the same, and costs what it did.
-- While you watch the electrician, it goes by her notebook, as far as she has got.
+- While you watch the electrician, it goes by her notebook as far as she has got, broken ends and all.
 
 It offers a pair exactly when some fitting answer has it, so the true pair is never ruled out. What it
 shows depends only on the house, the notebook, the tags and the picked end. All of it reaches a screen
@@ -64,6 +64,13 @@ reader, and no press waits as long as a second for it, even with 30 partly buzze
 The verdict says whether the notes settled every wire, with the check on or off. Lighting a house within
 its target, with every wire settled, earns that house a **seal**, whatever its best score. Nothing else
 earns one, and no later play takes it away. An old save has none until they're earned anew.
+
+The ticket left these open:
+
+- The switch belongs to its tab, and stays as it is from house to house.
+- A fuse's two climbs count against the seal, as they do against the bulbs.
+- The verdict shows the seal only for a job that earns it. The street shows it from then on.
+- A job that an old save has already lit gets the word on its notes, but no seal.
 
 ## What it shows
 
@@ -75,7 +82,8 @@ The same goes while you watch the electrician.
   in a row, a tie joins each one's marks: a line under the row, with a dot for each end.
 - A bundle's wires and knot have a color that no other on its floor has. That's its size's color,
   unless it shares its size, and then it's one that no mark ever has.
-- A knot hangs between its own outermost ends wherever there's room.
+- A knot hangs between its own outermost ends, and a wider bundle's gives way to a narrower one's.
+  Knots move closer together if that's the only way to make room for one that's waiting.
 - Where several groups share a size, nothing tells, or seems to tell, which heard group is which
   soldered one. How the marks and the notebook look depends only on what you've soldered, heard and
   tagged, and never on the hidden wiring.
@@ -90,6 +98,7 @@ The same goes while you watch the electrician.
 - All tabs share one house. Choosing one moves every tab there.
 - A browser that's killed can lose its last minute of play, and two tabs that save within
   milliseconds can lose a move.
+- A version of the page from before the seals drops them when it saves, even from a tab left open.
 
 ## The rules that it keeps
 
@@ -133,6 +142,17 @@ can't panic or hang, and none covers the page's handlers or what it draws.
 - A move or a fresh start names the job that the player saw. It's refused unless that's still the
   current job, move for move, so it changes no other. That the page names the job that it showed is
   only tested.
+- The check offers a pair exactly when some fitting answer has it, and an end as the broken wire's
+  exactly when some fitting answer has it broken. The true wiring always fits. A wire is counted as
+  settled exactly when all the fitting answers agree on it.
+- The check objects to the tags exactly when no fitting answer has them all. If any is ruled out, it
+  names the lowest, with the earliest trip that rules it out alone, or no trip if none does. Turning
+  all of this into sentences, flags, highlights and struck-out tags is only tested.
+- The check works from the number of wires, whether one is broken, and the notebook. Those, with the
+  tags and the picked end, decide its answers. That the page passes in the job on show is only tested.
+- A move seals a house exactly when it lights it within the target, with every wire settled. No move
+  or rewiring takes a seal away, or gives one to another house. As with scores, the target that's
+  passed in is only tested, and a seal that's in the browser's storage is believed.
 
 **Checked each time that a house is opened**
 
@@ -160,22 +180,31 @@ can't panic or hang, and none covers the page's handlers or what it draws.
 - That only connected ends glow. The test matches the floor's style sheet against the page, and doesn't
   see pixels.
 - That the looks don't depend on the hidden wiring. A test compares the floors and the notebook on three
-  wirings that sound alike. Another tries the wires' colors on every mix of bundle sizes.
+  wirings that sound alike, with the check off and on. Another tries the wires' colors on every mix of
+  bundle sizes.
+- That the check is quick, and doesn't panic. Tests count the search's dead ends on hard notebooks, and
+  on random ones of up to 30 trips. There's no proved bound. The slowest notebook that a search for
+  slow ones could find took a third of a second in Chromium. No phone has been tried.
+- That watching the electrician earns no seal, and that the check saves nothing. Its answers are also
+  compared with trying every wiring of up to six wires.
+- That each knot hangs between its ends and clear of the others, on 3,000 random floors.
 - Which snips keep the picked ends, and the ends' width in Chromium at 375 to 448 px.
 - How many tags are said to be wrong, which reason a refusal gives, the bulbs, the browser's storage,
   two tabs at once, that a reading goes when the joints change, which move each control makes, and
   what the page draws.
 
-Nobody has listened to the sounds: a test only shows that the page works with them on.
+Nobody has listened to the sounds: a test only shows that the page works with them on. Nor has anyone
+tried a screen reader: tests only read the text that one is given.
 
 ## The code
 
 | In site/src | What it has |
 |-|-|
 | rules/ | The wiring, the circuit, the moves, the ties and the saved progress, with no vars or views |
+| rules/deduction/ | What fits a notebook, the search for it, and what the check finds |
 | electrician/ | How she reasons and chooses bundles, and the plan that gives the target |
-| words/ | The houses' stories and hints, the coach, and the narration |
-| state/ | The saved game, the tool in hand, the playback and the sounds |
+| words/ | The houses' stories and hints, the coach, the narration and the check's remarks |
+| state/ | The saved game, the tool in hand, the check's switch, the playback and the sounds |
 | views/ | The house and the panels beside it |
 
 Of Stet's parts, the page uses the look, icons, tabs, dialog, toasts and shortcuts. It leaves these:
