@@ -40,6 +40,32 @@ The brief left these open:
   or choose another house in that tab. Opening the page leaves the stored text alone, and the next
   save keeps a copy under `cellar-to-attic.unread`. A tab that already has the game plays on with it.
 
+## Undoing a slip
+
+"Undo" is in the toolbox with every tool, and its keys are U and Ctrl+Z. Each press takes back the latest
+solder, snip, tag or removed tag in this house, and leaves the job as it was just before. There's no redo.
+
+- A move that changed nothing is passed over, such as a tag that's written again, or a buzz that added
+  nothing to the notebook. Picking ends, changing tools and refused moves don't count.
+- **It stops at a climb, a buzz that added a note, a blown fuse and a lit house.** The ticket says "the
+  latest move", but nothing may take back a climb, forget a fuse or rub out a note, and those rules
+  outrank it. Otherwise a player could look upstairs or try some tags for free. Moves from before such a
+  one can't be undone either, since the job couldn't be left as it was just before them.
+- With nothing to undo, the button is disabled and its keys do nothing. It isn't offered while you watch
+  the electrician.
+- It keeps the tool in hand, lets go of the picked ends, and clears any reading or refusal.
+- The toolbox says what was undone. A solder names the ends that were picked, and a snip those that it
+  cut loose, in order.
+- Each house has its own moves to undo, which outlast a reload, also in an old save. A fresh start has
+  none.
+- It's free, and forfeits neither bulbs nor the seal.
+
+The ticket left these open:
+
+- Snipping one end of a pair leaves both loose, but only the end that was cut is named.
+- What was undone is said until you pick an end, let go or take up a tool, or the job changes in any tab.
+- ⌘Z works as Ctrl+Z does. Holding a key down undoes just one move.
+
 ## Checking your notes
 
 An answer pairs every number with a letter and, where a wire is broken, says which. It **fits** if it
