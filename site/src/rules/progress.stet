@@ -4,6 +4,7 @@ import json { Json }
 import ./deduction/findings { Findings }
 import ./houses { House, Seed, wirings_per_house }
 import ./job { Job, Move, are_right }
+import ./undoing { latest_slip }
 
 pub data Attempt is Json { seed: Seed, moves: List<Move> = [] }
 
@@ -54,6 +55,9 @@ pub fn Progress.attempt(self) -> Attempt {
 pub fn Progress.snapshot(self) -> Snapshot { Snapshot { house: @house, attempt: @attempt() } }
 
 pub fn Progress.job(self) -> Job { @house.job(@attempt().seed).after(@attempt().moves) }
+
+// Returns the index of the move that can be undone, among those of the job in hand.
+pub fn Progress.slip(self) -> Size? { latest_slip(@house.job(@attempt().seed), @attempt().moves) }
 
 // The player stays in the same house, and every other one keeps its job and its score.
 pub spec fn keeps_other_houses(before: Progress, after: Progress) -> Bool {
@@ -126,6 +130,14 @@ pub fn Progress.make(edit self, seen: Snapshot, move: Move, target: Size) {
   if deserves_seal(job, target) { @seals.add(@house) }
   if @bests.get(@house) is some(best) and best.climbs <= job.climbs() { return }
   @bests[@house] = Score { climbs: job.climbs(), target }
+}
+
+// Takes back the latest slip in the job that was seen, if it has one. The slip leaves the saved
+// moves, along with any after it, which changed nothing.
+pub fn Progress.undo(edit self, seen: Snapshot) {
+  if seen != @snapshot() { fail Outdated {} }
+  slip = @slip() else return
+  @attempts[@house] = Attempt { ..seen.attempt, moves: seen.attempt.moves[..slip] }
 }
 
 // Throws away the job that was seen, and starts its house again with the next wiring.

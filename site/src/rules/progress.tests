@@ -1,3 +1,4 @@
+import random
 import ../electrician/plan { Plan }
 
 expect [1, 2, 3, 4, 5].map(climbs => Score { climbs, target: 2 }.bulbs()) == [3, 3, 2, 2, 1]
@@ -63,4 +64,66 @@ test "doing as the electrician does seals just that house, and no later play tak
   }
 
   expect progress.seals.keys() == [house]
+}
+
+test "an undo is of the job that was seen, and leaves the other houses alone" {
+  var progress = Progress { first_seed: 0, house: :inn }
+  progress.make(progress.snapshot(), :solder([0, 1]), 2)
+  in_inn = progress.snapshot()
+  progress.house = :cottage
+  progress.make(progress.snapshot(), :solder([0, 1]), 2)
+  expect progress.undo(in_inn) fails Outdated {}
+
+  in_cottage = progress.snapshot()
+  progress.undo(in_cottage)
+  expect progress.undo(in_cottage) fails Outdated {}
+  expect progress.attempt() == Attempt { seed: 0 }
+  progress.house = :inn
+  expect progress.snapshot() == in_inn
+}
+
+// There are few ends to choose from, so that moves often repeat or overlap.
+fn random_move(edit rng: random.Rng) -> Move {
+  (a, b) = (rng.below(6), rng.below(6))
+  match rng.below(16) {
+    0..=3 => :solder([a, b])
+    4..=5 => :snip([a, b])
+    6..=8 => :buzz(a)
+    9..=11 => :tag(a, b)
+    12 => :untag(a)
+    13 => :climb
+    else => :switch_on
+  }
+}
+
+fn record(job: Job) -> Text {
+  "{job.climbs()} {job.trips.sum(trip => trip.heard.size)} {job.is_lit}"
+}
+
+fn work(job: Job) -> List<List<Int>> {
+  letters = List.filled_by(job.wires(), cellar => job.tags.pairs.get(cellar) else -1)
+  job.joints(:cellar).bundles.sorted() + [letters] + job.joints(:attic).bundles.sorted()
+}
+
+test "undoing agrees with keeping a pile of the earlier jobs" (seed: u32, house: House) {
+  var rng = random.new(seed)
+  var progress = Progress { first_seed: 0, house }
+  var pile = List<Job>()
+  for _ in 0..60 {
+    before = progress.job()
+    if rng.below(3) == 0 {
+      progress.undo(progress.snapshot())
+      expect progress.job() == (pile.pop() else before)
+    } else {
+      progress.make(progress.snapshot(), random_move(edit rng), 2) catch _ { continue }
+      after = progress.job()
+      if record(after) != record(before) {
+        pile.clear()
+      } else if work(after) != work(before) {
+        pile.push(before)
+      }
+    }
+
+    expect (progress.slip() is none) == pile.is_empty()
+  }
 }
