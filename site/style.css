@@ -58,8 +58,10 @@ dialog { border: 1px solid var(--line); background: var(--panel) }
 .toolbox .readout { min-height: 2lh; margin: 0 }
 .toolbox .buttons { display: flex; gap: 0.5rem }
 .toolbox .buttons button { flex: 1 }
-.toolbox .buttons:not(.segmented) button:not(.primary) { background: var(--line) }
-.toolbox .buttons button:enabled:hover { filter: brightness(1.15) }
+.toolbox .tools { display: grid; grid-template-columns: 1fr auto; gap: 0.5rem }
+.toolbox .tools button { gap: 0.35rem; padding-inline: 0.5rem }
+.toolbox .tools > button, .toolbox .buttons:not(.segmented) button:not(.primary) { background: var(--line) }
+.toolbox button:enabled:hover { filter: brightness(1.15) }
 .toolbox .segmented { width: auto; gap: 0; background: var(--night) }
 .toolbox .segmented [aria-pressed="true"] { background: var(--paper); color: var(--ink) }
 

@@ -81,6 +81,41 @@ test "a question about one job can't wipe the next in the same house" {
   expect figures(other) == ["1", "2", "0/6"] and tab.is_visible("Climb down")
 }
 
+test "an undo doesn't take back a move that this tab hasn't seen, and the next one counts" {
+  tab = open_house("cottage")
+  solder(tab, ["1 2"])
+  unheard_by(tab, other => solder(other, ["3 4"]))
+  tab.click("Undo")
+  expect knots(tab, "cellar") == ["Snip 1 and 2", "Snip 3 and 4"]
+  expect tab.has_text(css("body"), "That wasn't done, since another tab has changed the game.")
+  expect readout(tab).starts_with("Pick two or more ends")
+  tab.click("Undo")
+  expect readout(tab) == "Undid soldering 3 and 4." and knots(tab, "cellar") == ["Snip 1 and 2"]
+}
+
+test "an undo doesn't reach past another tab's climb, or into the house that it has gone to" {
+  tab = open_house("inn")
+  solder(tab, ["1 2"])
+  go_to(tab, "Cottage")
+  solder(tab, ["1 2"])
+  has_climbed = each(true, false)
+  unheard_by(tab, other => if has_climbed { climb(other) } else { go_to(other, "Inn") })
+  before = saved(tab)
+  tab.click("Undo")
+  expect saved(tab) == before and tab.is_disabled("Undo") == has_climbed
+}
+
+test "two tabs undo the same moves, and the word on an undo goes when the other moves" {
+  tab = open_house("cottage")
+  other = open_tab("/")
+  solder(tab, ["1 2", "3 4"])
+  tab.click("Undo")
+  expect readout(tab) == "Undid soldering 3 and 4."
+  other.click("Undo")
+  expect readout(other) == "Undid soldering 1 and 2." and knots(tab, "cellar").is_empty()
+  expect readout(tab).starts_with("Pick two or more ends") and tab.is_disabled("Undo")
+}
+
 test "a silence doesn't outlast a joint that another tab makes on the other floor" {
   tab = open_house("cottage")
   tab.click("Buzzer")

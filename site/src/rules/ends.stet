@@ -25,6 +25,11 @@ pub fn names(floor: Floor, group: [Int], conjunction: Str = "and") -> Text {
   if words.is_empty() { last } else { "{words.join(", ")} {conjunction} {last}" }
 }
 
+// Returns a name such as "1–C".
+pub fn tag_name(cellar: Int, attic: Int) -> Text {
+  "{names(:cellar, [cellar])}–{names(:attic, [attic])}"
+}
+
 // Returns the places in a row of `count` ends.
 pub fn places(count: Size) -> List<Int> {
   claim result.size == count

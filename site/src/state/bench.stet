@@ -2,6 +2,7 @@
 import ../rules/ends { End, Floor, places }
 import ../rules/job { Move, Refusal }
 import ../rules/joints { Group }
+import ../rules/progress { Snapshot }
 import ./buzzer
 import ./game
 import ./replay
@@ -11,11 +12,15 @@ const time_on_stairs = 900ms
 
 pub type Tool = iron | buzzer | tags
 
+// This move has been taken back, which left the job as it is in `left`.
+pub data Undone { move: Move, left: Snapshot }
+
 pub var tool = Tool.iron
 
 // These ends have been picked, but nothing has been done with them yet.
 pub var picked: List<End> = []
 pub var refusal: Refusal? = none
+pub var undone: Undone? = none
 
 // The pointer or the focus is on this end, so its companions are picked out.
 pub var pointed_at: End? = none
@@ -41,6 +46,13 @@ task unclip {
   buzzer.put_away()
 }
 
+// The word on an undo is out of date once the job moves on, whichever tab moved it.
+task forget_undone {
+  run while @undone is some(undone) and undone.left != game.snapshot
+
+  @undone = none
+}
+
 pub fn take_up(chosen: Tool) {
   @tool = chosen
   let_go()
@@ -51,6 +63,7 @@ pub fn point_at(end: End?) { @pointed_at = end }
 pub fn let_go() {
   @picked = []
   @refusal = none
+  @undone = none
   buzzer.put_away()
 }
 
@@ -72,6 +85,7 @@ fn buzz(end: End) {
 
 fn pick(end: End) {
   @refusal = none
+  @undone = none
   if @picked.has(end) { @picked.retain(other => other != end) } else { @picked.push(end) }
 }
 
@@ -114,6 +128,12 @@ pub fn snip_knot(bundle: Group) {
   kept = copy @picked
   make(:snip(bundle))
   @picked = kept
+}
+
+pub fn undo() {
+  move = (copy game.slip) else return
+  let_go()
+  if game.undo() { @undone = Undone { move, left: game.snapshot } }
 }
 
 // A second press on the way is ignored, so that a double click doesn't cost two climbs.

@@ -16,6 +16,7 @@ pub live bests = @saved.value.bests
 pub live seals = @saved.value.seals
 pub live snapshot = @saved.value.snapshot()
 pub live job = @saved.value.job()
+pub live slip: Move? = @saved.value.slip().map(index => @snapshot.attempt.moves[index])
 pub live plan = Plan(@house, @seed)
 
 // A tab that has read the game keeps it if the save is spoiled later, and so has lost nothing.
@@ -45,13 +46,25 @@ pub fn visit(chosen: House) {
   @saved.change(it => it.house = chosen)
 }
 
-// This and `rewire` do nothing, and return false, if another tab has changed the job first.
+// This, `undo` and `rewire` do nothing, and return false, if another tab has changed the job first.
 pub fn make(move: Move) -> Bool {
   seen = copy @snapshot
   target = @plan.target
   dismiss_loss()
   look_for_loss()
   @saved.change(it => it.make(seen, move, target)) catch Outdated(_) {
+    catch_up()
+    return false
+  }
+
+  true
+}
+
+pub fn undo() -> Bool {
+  seen = copy @snapshot
+  dismiss_loss()
+  look_for_loss()
+  @saved.change(it => it.undo(seen)) catch Outdated(_) {
     catch_up()
     return false
   }

@@ -1,6 +1,6 @@
 // The line that says how to use the tool in hand, or what it has just done.
-import ../rules/ends { names }
-import ../rules/job { Job, Refusal, climbs_per_fuse }
+import ../rules/ends { names, places, tag_name }
+import ../rules/job { Job, Move, Refusal, climbs_per_fuse }
 import ../rules/joints { Limit }
 import ../state/bench
 import ../state/buzzer { Reading }
@@ -13,6 +13,7 @@ pub view Readout() {
 fn latest(job: Job) -> Text {
   if bench.refusal is some(refusal) { return explain(refusal, job.limit) }
   if buzzer.reading is some(reading) { return describe(reading, job) }
+  if bench.undone is some(undone) { return "Undid {name_of(undone.move, job)}." }
   match bench.tool {
     :iron if bench.picked.size >= 2 =>
       "Pick more ends, or solder these {bench.picked.size} together."
@@ -53,6 +54,23 @@ fn describe(reading: Reading, job: Job) -> Text {
     "{heard} That isn't noted, since some are soldered right here. Snip them first."
   } else {
     heard
+  }
+}
+
+// `job` is as it was just before the move.
+fn name_of(move: Move, job: Job) -> Text {
+  floor = job.floor()
+  row = places(job.wires())
+  match move {
+    :solder(chosen) => "soldering {names(floor, row.filter(place => chosen.has(place)))}"
+    :snip(chosen) => {
+      cut = row.filter(place => chosen.has(place) and job.joints(floor).holds(place))
+      "snipping {names(floor, cut)}"
+    }
+    :tag(cellar, attic) => "tagging {tag_name(cellar, attic)}"
+    :untag(cellar) =>
+      "removing {tag_name(cellar, job.tags.pairs.get(cellar) else panic("it removed a tag"))}"
+    :buzz(_) | :climb | :switch_on => panic("only bundles and tags are undone")
   }
 }
 

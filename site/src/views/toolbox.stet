@@ -6,10 +6,16 @@ import ./readout { Readout }
 
 pub view Toolbox() {
   <section class="toolbox" aria-label="Toolbox">
-    <div class="segmented buttons" role="group" aria-label="Tools">
-      <ToolButton tool={:iron} icon={icons.flame} label="Iron"/>
-      <ToolButton tool={:buzzer} icon={icons.bell_ring} label="Buzzer"/>
-      <ToolButton tool={:tags} icon={icons.tag} label="Tags"/>
+    // Undo is beside the tools, so that it stays put as the buttons below come and go.
+    <div class="tools">
+      <div class="segmented buttons" role="group" aria-label="Tools">
+        <ToolButton tool={:iron} icon={icons.flame} label="Iron"/>
+        <ToolButton tool={:buzzer} icon={icons.bell_ring} label="Buzzer"/>
+        <ToolButton tool={:tags} icon={icons.tag} label="Tags"/>
+      </div>
+      <button disabled={game.slip is none} on.click={bench.undo()}>
+        <Icon name={icons.undo_2}/>"Undo"
+      </button>
     </div>
     <Readout/>
     <div class="buttons">

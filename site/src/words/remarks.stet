@@ -1,7 +1,7 @@
 // What the check says about the notes.
 import ../rules/deduction/findings { Findings }
 import ../rules/deduction/objections { Objection }
-import ../rules/ends { End, Floor, names, places }
+import ../rules/ends { End, Floor, names, places, tag_name }
 
 pub fn tally(found: Findings, is_hers: Bool) -> Text {
   "{if is_hers { "Her" } else { "Your" }} notes settle {found.settled()} of {found.wires()} wires."
@@ -35,7 +35,7 @@ pub fn broken_ends(found: Findings) -> Text {
 
 pub fn explain(objection: Objection) -> Text {
   :ruled_out(cellar, attic, trip) = objection else return "These tags can't all be right."
-  tag = "{names(:cellar, [cellar])}–{names(:attic, [attic])}"
+  tag = tag_name(cellar, attic)
   if trip is some(index) {
     "Trip {index + 1} rules out {tag}."
   } else {

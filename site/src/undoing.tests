@@ -1,0 +1,180 @@
+// Taking back a slip.
+import test_tabs { BrowserTab, css, wait }
+import ./player {
+  climb, figures, flip_check, go_to, knots, marks, open_house, open_save, press_ends, readout,
+  remark, solder, tags, write_tags,
+}
+
+with test_tabs
+
+// Presses the button, and returns what the toolbox then says, to a screen reader too.
+fn undo(tab: BrowserTab) -> Text {
+  tab.click("Undo")
+  tab.texts(css(".toolbox [role=status]")).join("|")
+}
+
+fn picked(tab: BrowserTab) -> Text { tab.texts(css(".wire-end[aria-pressed=true]")).join(" ") }
+
+fn tool(tab: BrowserTab) -> Text { tab.texts(css(".toolbox [aria-pressed=true]")).join(" ") }
+
+test "each press goes one solder further back, and names its ends in order" {
+  tab = open_house("cottage")
+  expect tab.is_disabled("Undo")
+  solder(tab, ["2 3", "6 4 5"])
+  expect undo(tab) == "Undid soldering 4, 5 and 6." and knots(tab, "cellar") == ["Snip 2 and 3"]
+  expect undo(tab) == "Undid soldering 2 and 3." and knots(tab, "cellar").is_empty()
+  expect tab.is_disabled("Undo") and figures(tab)[0] == "0"
+}
+
+test "a snip names just the picked ends that were in a bundle, on the floor where it was" {
+  tab = open_house("cottage")
+  climb(tab)
+  tab.click("Iron")
+  solder(tab, ["A B", "C D E"])
+  press_ends(tab, "F D A")
+  tab.click("Snip these")
+  expect undo(tab) == "Undid snipping A and D."
+  expect knots(tab, "attic") == ["Snip A and B", "Snip C, D and E"]
+}
+
+test "undoing a tag brings back those that it replaced, and one written again is passed over" {
+  tab = open_house("cottage")
+  tab.click("Tags")
+  press_ends(tab, "1 E 2 C 1 C")
+  expect figures(tab)[2] == "1/6"
+  expect undo(tab) == "Undid tagging 1–C." and tags(tab, "cellar") == "E C · · · ·"
+  expect tool(tab) == "Tags"
+
+  press_ends(tab, each("2", "C"))
+  tab.click("Remove tag")
+  expect undo(tab) == "Undid removing 2–C." and tags(tab, "cellar") == "E C · · · ·"
+  press_ends(tab, "1 E")
+  expect undo(tab) == "Undid tagging 2–C." and tags(tab, "cellar") == "E · · · · ·"
+}
+
+test "a refused move doesn't count, and an undo clears the refusal and the picked ends" {
+  tab = open_house("mill")
+  knot = "Snip 1, 2, 3, 4, 5, 6, 7 and 8"
+  solder(tab, ["1 2 3 4 5 6 7 8"])
+  tab.click(knot)
+  solder(tab, ["9 10", "11 12"])
+  expect readout(tab).starts_with("There's no clamp left") and picked(tab) == "11 12"
+  expect tab.count(css(".readout.danger")) == 1
+  expect undo(tab) == "Undid soldering 9 and 10." and knots(tab, "cellar").is_empty()
+  expect picked(tab) == "" and tab.count(css(".readout.danger")) == 0
+  expect undo(tab) == "Undid snipping 1, 2, 3, 4, 5, 6, 7 and 8." and knots(tab, "cellar") == [knot]
+}
+
+test "a buzz that wasn't noted is passed over, and its reading goes" {
+  tab = open_house("cottage")
+  solder(tab, ["2 3"])
+  tab.click("Buzzer")
+  press_ends(tab, "2")
+  wait(1s)
+  expect readout(tab) == "Bzzz! 2 is connected to 3." and tab.texts(css(".buzzing")) == ["3"]
+  expect undo(tab) == "Undid soldering 2 and 3." and knots(tab, "cellar").is_empty()
+  expect tab.count(css(".buzzing, .clipped")) == 0 and tool(tab) == "Buzzer"
+}
+
+test "the word on an undo stays until the player does something else" {
+  tab = open_house("cottage")
+  solder(tab, ["2 3"])
+  tab.click("Undo")
+  wait(1m)
+  expect readout(tab) == "Undid soldering 2 and 3."
+  match each("End 1", "Tags", "Inn") {
+    "Inn" => go_to(tab, "Inn")
+    control => tab.click(control)
+  }
+
+  expect readout(tab).starts_with("Pick ")
+}
+
+test "the check follows an undo, which forfeits neither bulbs nor the seal" {
+  tab = open_house("cottage")
+  flip_check(tab)
+  solder(tab, ["2 3", "4 5 6"])
+  climb(tab)
+  press_ends(tab, "A B")
+  tab.click("Tags")
+  press_ends(tab, "1 B")
+  expect remark(tab, "objection") == "Trip 1 rules out 1–B."
+  expect undo(tab) == "Undid tagging 1–B." and remark(tab, "objection") == ""
+
+  tab.click("Iron")
+  solder(tab, ["A F"])
+  expect undo(tab) == "Undid soldering A and F." and knots(tab, "attic").is_empty()
+  expect knots(tab, "cellar") == ["Snip 2 and 3", "Snip 4, 5 and 6"]
+  expect remark(tab, "tally") == "Your notes settle 1 of 6 wires."
+
+  solder(tab, ["A B E", "C D"])
+  climb(tab)
+  tab.click("Snip all")
+  press_ends(tab, "1 2")
+  write_tags(tab, "E C B A F D")
+  tab.click("Switch on")
+  expect tab.is_visible("Lit in 2 climbs!") and tab.count(css(".award .lit")) == 3
+  expect tab.is_visible("That earns this house its seal.") and not tab.is_visible("Undo")
+}
+
+test "a climb can't be undone, and nor can a note" {
+  tab = open_house("cottage")
+  solder(tab, ["2 3"])
+  climb(tab)
+  expect tab.is_disabled("Undo")
+
+  tab.click("Iron")
+  solder(tab, ["A F"])
+  expect not tab.is_disabled("Undo")
+  tab.click("Buzzer")
+  press_ends(tab, "B")
+  expect tab.is_disabled("Undo")
+
+  // Hearing the same group again adds no note.
+  tab.click("Snip all")
+  press_ends(tab, "C")
+  expect undo(tab) == "Undid snipping A and F." and tab.is_disabled("Undo")
+  expect figures(tab)[0] == "1" and marks(tab, "attic", 1) == "? 2 2 ? ? ?"
+}
+
+test "a fuse can't be undone, and going back to its tags doesn't let them be tried again" {
+  tab = open_house("cottage")
+  write_tags(tab, "C E B A F D")
+  tab.click("Switch on")
+  expect tab.is_disabled("Undo")
+  press_ends(tab, "1 E")
+  expect undo(tab) == "Undid tagging 1–E." and figures(tab) == ["2", "2", "6/6"]
+  expect tab.is_disabled("Undo") and tab.is_disabled("Switch on")
+}
+
+test "each house has its own moves to undo, from an old save and after a reload" {
+  tab = open_save(
+    `{"first_seed":0,"house":"bakery","attempts":[["bakery",{"seed":0,"moves":[{"solder":[0,1,2]},{"solder":[3,4]}]}]]}`
+  )
+  go_to(tab, "Inn")
+  expect tab.is_disabled("Undo")
+  go_to(tab, "Bakery")
+  expect undo(tab) == "Undid soldering 4 and 5."
+  tab.reload()
+  expect knots(tab, "cellar") == ["Snip 1, 2 and 3"] and not tab.is_disabled("Undo")
+  tab.click("Start over")
+  tab.click("Rewire")
+  expect tab.is_disabled("Undo")
+}
+
+test "on a phone, Undo is in sight with all the other buttons, and none is cut off" {
+  set_time_limit(120s)
+  tab = open_house("manor")
+  tab.resize(390, 800)
+  solder(tab, ["1 2"])
+  press_ends(tab, "2 3")
+  expect not tab.overflows_horizontally(css("html"))
+  toolbox = tab.bounding_box(css(".toolbox"))
+  expect toolbox.x >= 0.0 and toolbox.x + toolbox.width <= 390.0
+  for label in ["Iron", "Buzzer", "Tags", "Undo", "Solder", "Snip these", "Let go"] {
+    button = tab.bounding_box(label)
+    expect toolbox.x <= button.x and button.x + button.width <= toolbox.x + toolbox.width
+    expect 0.0 <= button.y and button.y + button.height <= 800.0
+    expect not tab.overflows_horizontally(label)
+  }
+}
