@@ -1,8 +1,8 @@
 // Taking back a slip.
-import test_tabs { BrowserTab, css, wait }
+import test_tabs { BrowserTab, css, open_tab, wait }
 import ./player {
-  climb, figures, flip_check, go_to, knots, marks, open_house, open_save, press_ends, readout,
-  remark, solder, tags, write_tags,
+  climb, figures, flip_check, go_to, knots, light_cottage, marks, open_house, open_save, press_ends,
+  readout, remark, solder, tags, write_tags,
 }
 
 with test_tabs
@@ -24,6 +24,73 @@ test "each press goes one solder further back, and names its ends in order" {
   expect undo(tab) == "Undid soldering 4, 5 and 6." and knots(tab, "cellar") == ["Snip 2 and 3"]
   expect undo(tab) == "Undid soldering 2 and 3." and knots(tab, "cellar").is_empty()
   expect tab.is_disabled("Undo") and figures(tab)[0] == "0"
+}
+
+test "the keys undo a merge and a snip of all or part of the floor" {
+  tab = open_house("townhouse")
+  both: List<Text> = ["Snip 1 and 2", "Snip 3, 4 and 5"]
+  solder(tab, ["1 2", "3 4 5", "2 3"])
+  expect knots(tab, "cellar") == ["Snip 1, 2, 3, 4 and 5"]
+  expect undo(tab) == "Undid soldering 2 and 3." and knots(tab, "cellar") == both
+
+  tab.press("x")
+  expect knots(tab, "cellar").is_empty()
+  tab.press("u")
+  expect readout(tab) == "Undid snipping 1, 2, 3, 4 and 5." and knots(tab, "cellar") == both
+
+  press_ends(tab, "4")
+  tab.click("Snip these")
+  tab.press("ctrl+z")
+  expect readout(tab) == "Undid snipping 4." and knots(tab, "cellar") == both
+}
+
+test "with nothing to undo, the keys don't even let go of the picked ends" {
+  tab = open_house("cottage")
+  solder(tab, ["2 3"])
+  climb(tab)
+  tab.click("Iron")
+  press_ends(tab, "A B")
+  tab.press(each("u", "ctrl+z"))
+  expect picked(tab) == "A B" and figures(tab)[0] == "1"
+  expect readout(tab) == "Pick more ends, or solder these 2 together."
+}
+
+test "the keys undo nothing in a lit house" {
+  tab = open_house("cottage")
+  light_cottage(tab)
+  tab.press(each("u", "ctrl+z"))
+  expect tab.is_visible("Lit in 0 climbs!") and figures(tab)[2] == "6/6"
+}
+
+test "there's no Undo while the electrician works" {
+  tab = open_house("manor")
+  solder(tab, ["1 2"])
+  expect tab.is_visible("Undo")
+  tab.click("Watch the electrician")
+  tab.click("Watch")
+  wait(2s)
+  tab.click("Pause")
+  expect readout(tab).starts_with("She solders") and not tab.is_visible("Undo")
+
+  // The player's own job has a move to undo, which another tab has made.
+  solder(open_tab("/"), ["3 4"])
+  shown = tab.screen()
+  tab.press(each("u", "ctrl+z"))
+  expect tab.screen() == shown
+  tab.click("Done")
+  expect knots(tab, "cellar") == ["Snip 3 and 4"]
+}
+
+test "the help lists Undo and its keys, which do nothing behind it" {
+  tab = open_house("cottage")
+  solder(tab, ["2 3"])
+  tab.click("How to play")
+  expect tab.texts(css(".help li b")).has("Undo")
+  keys = tab.texts(css(".help .shortcuts > *"))
+  expect keys.filter(row => row.starts_with("Undo")) == ["Undo U", "Undo Ctrl Z"]
+  tab.press("u")
+  tab.click("Back to work")
+  expect knots(tab, "cellar") == ["Snip 2 and 3"]
 }
 
 test "a snip names just the picked ends that were in a bundle, on the floor where it was" {
@@ -177,4 +244,13 @@ test "on a phone, Undo is in sight with all the other buttons, and none is cut o
     expect 0.0 <= button.y and button.y + button.height <= 800.0
     expect not tab.overflows_horizontally(label)
   }
+}
+
+test "the keys still work once the focused button has undone the last move" {
+  tab = open_house("cottage")
+  solder(tab, ["2 3"])
+  tab.press_in("Undo", "enter")
+  expect tab.is_disabled("Undo")
+  tab.press("t")
+  expect tool(tab) == "Tags"
 }

@@ -2,7 +2,7 @@
 import widgets/shortcuts { Command }
 import ./bench { Tool }
 
-pub type Shortcut = take_up(Tool) | solder | snip | let_go | climb
+pub type Shortcut = take_up(Tool) | solder | snip | let_go | climb | undo
 
 pub const commands: List<Command<Shortcut>> = [
   Command { id: :take_up(:iron), label: "Iron", keys: "i" },
@@ -12,6 +12,8 @@ pub const commands: List<Command<Shortcut>> = [
   Command { id: :snip, label: "Snip", keys: "x" },
   Command { id: :let_go, label: "Let go", keys: "escape" },
   Command { id: :climb, label: "Climb", keys: "c" },
+  Command { id: :undo, label: "Undo", keys: "u" },
+  Command { id: :undo, label: "Undo", keys: "mod+z" },
 ]
 
 var listener = shortcuts.Listener()
@@ -25,5 +27,6 @@ pub fn press(event: KeyEvent) {
     :snip => if bench.tool != :tags { bench.snip() }
     :let_go => bench.let_go()
     :climb => if bench.tool != :tags and bench.picked.is_empty() { bench.climb() }
+    :undo => bench.undo()
   }
 }

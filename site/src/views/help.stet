@@ -35,6 +35,10 @@ pub view Help() {
           "every wire, and switch on. A wrong tag blows a fuse, which costs {climbs_per_fuse} climbs."
         </li>
         <li>
+          <b>"Undo "</b>
+          "takes back your latest solder, snip or change of tags, for free. Press it again to go further back, as far as your last climb, note or blown fuse. Those can't be undone."
+        </li>
+        <li>
           <b>"Check my notes "</b>
           "is a free switch, which works out what your notebook proves. A wire is settled when only one letter fits its number. The check marks the ends of settled wires, those that could be broken, and any tag that's ruled out. With the tags in hand, pick an end to see what it could be."
         </li>
