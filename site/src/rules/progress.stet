@@ -4,7 +4,7 @@ import json { Json }
 import ./deduction/findings { Findings }
 import ./houses { House, Seed, wirings_per_house }
 import ./job { Job, Move, are_right }
-import ./undoing { latest_slip }
+import ./undoing { History }
 
 pub data Attempt is Json { seed: Seed, moves: List<Move> = [] }
 
@@ -56,8 +56,7 @@ pub fn Progress.snapshot(self) -> Snapshot { Snapshot { house: @house, attempt: 
 
 pub fn Progress.job(self) -> Job { @house.job(@attempt().seed).after(@attempt().moves) }
 
-// Returns the index of the move that can be undone, among those of the job in hand.
-pub fn Progress.slip(self) -> Size? { latest_slip(@house.job(@attempt().seed), @attempt().moves) }
+pub fn Progress.history(self) -> History { History(@house.job(@attempt().seed), @attempt().moves) }
 
 // The player stays in the same house, and every other one keeps its job and its score.
 pub spec fn keeps_other_houses(before: Progress, after: Progress) -> Bool {
@@ -136,7 +135,7 @@ pub fn Progress.make(edit self, seen: Snapshot, move: Move, target: Size) {
 // moves, along with any after it, which changed nothing.
 pub fn Progress.undo(edit self, seen: Snapshot) {
   if seen != @snapshot() { fail Outdated {} }
-  slip = @slip() else return
+  slip = @history().slip else return
   @attempts[@house] = Attempt { ..seen.attempt, moves: seen.attempt.moves[..slip] }
 }
 

@@ -1,7 +1,7 @@
 import ./houses { House }
 
 // The wires are 1–E, 2–C, 3–B, 4–A, 5–F and 6–D.
-fn slip_in(moves: [Move]) -> Size? { latest_slip(House.cottage.job(0), moves) }
+fn slip_in(moves: [Move]) -> Size? { History(House.cottage.job(0), moves).slip }
 
 test "a solder, a snip, a tag or its removal can be undone, on either floor" {
   expect slip_in([]) is none

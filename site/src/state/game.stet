@@ -15,8 +15,9 @@ pub live seed = @saved.value.attempt().seed
 pub live bests = @saved.value.bests
 pub live seals = @saved.value.seals
 pub live snapshot = @saved.value.snapshot()
-pub live job = @saved.value.job()
-pub live slip: Move? = @saved.value.slip().map(index => @snapshot.attempt.moves[index])
+live history = @saved.value.history()
+pub live job = @history.job
+pub live slip: Move? = @history.slip.map(index => @snapshot.attempt.moves[index])
 pub live plan = Plan(@house, @seed)
 
 // A tab that has read the game keeps it if the save is spoiled later, and so has lost nothing.
