@@ -4,7 +4,7 @@ import json { Json }
 import ./deduction/findings { Findings }
 import ./houses { House, Seed, wirings_per_house }
 import ./job { Job, Move, are_right }
-import ./undoing { History }
+import ./undoing { History, is_slip }
 
 pub data Attempt is Json { seed: Seed, moves: List<Move> = [] }
 
@@ -56,7 +56,16 @@ pub fn Progress.snapshot(self) -> Snapshot { Snapshot { house: @house, attempt: 
 
 pub fn Progress.job(self) -> Job { @house.job(@attempt().seed).after(@attempt().moves) }
 
-pub fn Progress.history(self) -> History { History(@house.job(@attempt().seed), @attempt().moves) }
+pub fn Progress.history(self) -> History {
+  claim if @job() returns rebuilt { identical(result.job, rebuilt) }
+  claim every at: Int { (result.slip == at) == @has_slip_at(at) }
+
+  History(@house.job(@attempt().seed), @attempt().moves)
+}
+
+pub spec fn Progress.has_slip_at(self, at: Int) -> Bool {
+  is_slip(@house.job(@attempt().seed), @attempt().moves, @attempt().moves.size, at)
+}
 
 // The player stays in the same house, and every other one keeps its job and its score.
 pub spec fn keeps_other_houses(before: Progress, after: Progress) -> Bool {
@@ -134,8 +143,41 @@ pub fn Progress.make(edit self, seen: Snapshot, move: Move, target: Size) {
 // Takes back the latest slip in the job that was seen, if it has one. The slip leaves the saved
 // moves, along with any after it, which changed nothing.
 pub fn Progress.undo(edit self, seen: Snapshot) {
+  claim succeeds == (seen == old @snapshot())
+  claim keeps_unseen_work(old self, seen, self) and keeps_other_houses(old self, self)
+  claim identical(@bests, old @bests) and identical(@seals, old @seals)
+
+  // What's saved is just the moves before the slip, so a reload can't bring it back.
+  claim @attempt().seed == old @attempt().seed
+  claim every at: Int {
+    if succeeds and old @has_slip_at(at) {
+      identical(@attempt().moves[..], (old @attempt().moves)[..at])
+    }
+  }
+
+  // The job is as it was just before the slip, with the same bundles and tags.
+  claim if succeeds and @job() returns now {
+    every at: Int {
+      if old @has_slip_at(at) {
+        identical(now, @house.job(@attempt().seed).replayed((old @attempt().moves)[..at]))
+      }
+    }
+  }
+
+  claim if fails { identical(self, old self) }
+  claim identical(self, old self) or any at: Int { old @has_slip_at(at) }
+
+  // Nobody gets a climb or a fuse back, loses a note, or puts out a lit house.
+  claim if (old self).job() returns was and @job() returns now {
+    now.climbs() == was.climbs()
+      and now.trips == was.trips
+      and now.blown == was.blown
+      and now.is_lit == was.is_lit
+  }
+
   if seen != @snapshot() { fail Outdated {} }
   slip = @history().slip else return
+  prove @has_slip_at(slip)
   @attempts[@house] = Attempt { ..seen.attempt, moves: seen.attempt.moves[..slip] }
 }
 

@@ -1,20 +1,63 @@
 // Which move can be taken back. Bundles and tags are free to change, but what a climb, a note or
 // the main switch has shown can't be unseen, so undoing never goes back past one of those.
+import ./ends { Floor }
 import ./job { Job, Move }
 import ./joints { Group }
 import ./tags { Tags }
 
-// `job` is as some moves left it, and `slip` is the index of the one to undo. That's the latest
-// that changed anything, unless it's on the record.
+// The jobs have the same trips and notes, have blown the same fuses, and are both lit or both dark.
+pub spec fn have_same_record(a: Job, b: Job) -> Bool {
+  a.trips == b.trips and a.blown == b.blown and a.is_lit == b.is_lit
+}
+
+// The jobs have the same tags, and the same bundles on both floors, in whatever order.
+pub spec fn have_same_work(a: Job, b: Job) -> Bool {
+  a.tags == b.tags and every floor: Floor {
+    every bundle in a.joints(floor).bundles { b.joints(floor).bundles.has(bundle) }
+      and every bundle in b.joints(floor).bundles { a.joints(floor).bundles.has(bundle) }
+  }
+}
+
+pub type Effect = nothing | on_work | on_record
+
+pub spec fn effect_at(start: Job, moves: [Move], at: Int) -> Effect {
+  (before, after) = (start.replayed(moves[..at]), start.replayed(moves[..at + 1]))
+  if not have_same_record(before, after) { return :on_record }
+  if have_same_work(before, after) { :nothing } else { :on_work }
+}
+
+// Of the first `count` moves, this is the latest that changed anything, and it changed only bundles
+// or tags.
+pub spec fn is_slip(start: Job, moves: [Move], count: Int, at: Int) -> Bool {
+  0 <= at < count
+    and effect_at(start, moves, at) == :on_work
+    and every later in at + 1..count { effect_at(start, moves, later) == :nothing }
+}
+
+// `job` is as some moves left it, and `slip` is the index of the one to undo.
 pub data History { job: Job, slip: Size? }
 
 // The page needs both after every move, so one replay finds them.
 pub fn History.new(start: Job, moves: [Move]) -> History {
+  claim identical(result.job, start.replayed(moves))
+  claim every at: Int { (result.slip == at) == is_slip(start, moves, moves.size, at) }
+  claim if result.slip is some(at) { have_same_record(start.replayed(moves[..at]), result.job) }
+
   var job = start
   var slip: Size? = none
   for index, move in moves {
+    invariant identical(job, start.replayed(moves[..index]))
+    invariant every at: Int { (slip == at) == is_slip(start, moves, index, at) }
+    invariant if slip is some(at) { have_same_record(start.replayed(moves[..at]), job) }
+
     (record, work) = (record_of(job), work_of(job))
     job = job.after_one(move)
+    prove identical(job, start.replayed(moves[..index + 1]))
+    prove (record_of(job) != record) == (effect_at(start, moves, index) == :on_record)
+    prove if record_of(job) == record {
+      work.is_left_in(job) == (effect_at(start, moves, index) == :nothing)
+    }
+
     if record_of(job) != record { slip = none } else if not work.is_left_in(job) { slip = index }
   }
 
