@@ -18,6 +18,7 @@ been tried only in Chromium. It needs Node 22.15 or later to build.
 3. With the **buzzer**, pick an end to hear which others it's connected to. Each end gets a mark for
    the size of its group, and the notebook lists the groups in full.
 4. With the **tags**, match each number to a letter, and **switch on**.
+5. If you slip with the iron or the tags, **undo** it.
 
 A six-wire cottage comes first, with a coach. The other six houses have fifteen wires. Some limit
 what you can solder, and the last three have a broken wire. Each has hints, and you can watch the
@@ -35,7 +36,7 @@ The brief left these open:
 - Each house has 200 wirings. Starting over moves to the next, and so does watching the electrician
   before you've finished.
 - All tabs share one game. If another tab has changed the job since you saw it, or since a question
-  was asked, your move or answer isn't carried out. The page says so, and catches up.
+  was asked, your move, undo or answer isn't carried out. The page says so, and catches up.
 - If the save can't be read, a new game begins, and a notice says so until you dismiss it, make a move
   or choose another house in that tab. Opening the page leaves the stored text alone, and the next
   save keeps a copy under `cellar-to-attic.unread`. A tab that already has the game plays on with it.
@@ -121,6 +122,7 @@ The same goes while you watch the electrician.
 - A wiring may come round again, so an answer can be reused. That takes 200 fresh starts, or fewer in
   the cottage, where only 175 of them differ. With storage full, a reload after watching the
   electrician brings her wiring back.
+- With storage full, an undo isn't saved, any more than a move is. The page says so.
 - All tabs share one house. Choosing one moves every tab there.
 - A browser that's killed can lose its last minute of play, and two tabs that save within
   milliseconds can lose a move.
@@ -131,7 +133,8 @@ The same goes while you watch the electrician.
 **Proved**
 
 The proofs are about the code in site/src/rules, for calls that return. They don't show that a call
-can't panic or hang, and none covers the page's handlers or what it draws.
+can't panic or hang, and none covers the page's handlers or what it draws. An undo isn't counted as a
+move here, and has its own lines.
 
 - The buzzer finds an end exactly when there's a continuous path to it, of any length, through
   unbroken wires and the joints on either floor. Turning that answer into a glow and a sentence is
@@ -165,8 +168,13 @@ can't panic or hang, and none covers the page's handlers or what it draws.
   in the right target is only tested, and a score that's in the browser's storage is believed.
 - Each accepted move is added to the saved job, and replaying that gives the job as it was left.
   Starting over clears the moves and changes the seed.
-- A move or a fresh start names the job that the player saw. It's refused unless that's still the
-  current job, move for move, so it changes no other. That the page names the job that it showed is
+- An undo takes back the latest move that changed anything, exactly when that changed only bundles or
+  tags, and otherwise does nothing. It leaves just the moves before that one in the saved job, so
+  replaying them gives the job as it was then, with the same bundles and tags on both floors.
+- An undo changes no climb, note or fuse, and puts out no lit house. It touches no score, no seal and
+  no other house. The button, its keys and the words for what was undone are only tested.
+- A move, an undo or a fresh start names the job that the player saw. It's refused unless that's still
+  the current job, move for move, so it changes no other. That the page names the job that it showed is
   only tested.
 - The check offers a pair exactly when some fitting answer has it, and an end as the broken wire's
   exactly when some fitting answer has it broken. The true wiring always fits. A wire is counted as
@@ -226,7 +234,7 @@ tried a screen reader: tests only read the text that one is given.
 
 | In site/src | What it has |
 |-|-|
-| rules/ | The wiring, the circuit, the moves, the ties and the saved progress, with no vars or views |
+| rules/ | The wiring, the circuit, the moves, undoing, the ties and the saved progress, with no vars or views |
 | rules/deduction/ | What fits a notebook, the search for it, and what the check finds |
 | electrician/ | How she reasons and chooses bundles, and the plan that gives the target |
 | words/ | The houses' stories and hints, the coach, the narration and the check's remarks |
@@ -239,5 +247,6 @@ Of Stet's parts, the page uses the look, icons, tabs, dialog, toasts and shortcu
   the notebook has groups of any size rather than columns.
 - widgets/tooltips, since a reading has to stay in view without covering the ends.
 - widgets/toasts for the notice of a lost save, since on a phone a toast that stays covers the houses.
-- extra/undo, since soldering and tagging are free to change, and what a climb showed can't be unseen.
+- extra/undo, since it keeps a history of copies, which an old save doesn't have. A job is saved as its
+  moves already, so Undo drops the last of those, and the save's format is as it was.
 - extra/zoomable, since the whole house fits a phone's width.

@@ -50,6 +50,15 @@ test "play goes on when nothing can be saved, though the saved job is then anoth
   expect tab.has_text(css("body"), "Your changes couldn't be saved on this device.")
 }
 
+test "an undo that can't be saved is made, and the page says that it isn't saved" {
+  tab = open_house("cottage")
+  solder(tab, ["1 2"])
+  tab.set_storage_full(true)
+  tab.click("Undo")
+  expect knots(tab, "cellar").is_empty()
+  expect tab.has_text(css("body"), "Your changes couldn't be saved on this device.")
+}
+
 test "the first move counts when nothing is saved yet, in either of two tabs" {
   tabs = [open_tab("/"), open_tab("/")]
   solder(tabs[each(0, 1)], ["1 2"])
