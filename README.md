@@ -132,61 +132,71 @@ The same goes while you watch the electrician.
 
 **Proved**
 
-The proofs are about the code in site/src/rules, for calls that return. They don't show that a call
-can't panic or hang, and none covers the page's handlers or what it draws. An undo isn't counted as a
-move here, and has its own lines.
+The proofs are about the rules in site/src/rules. All of them share these gaps:
+
+- They don't show that the code can't panic or hang.
+- They stop short of the page. It's only tested that each control makes the right move, that the page
+  hands the rules the right job, row of marks and target, and that it shows their answers faithfully.
+- The page rebuilds a job by replaying its saved moves, after every move as well as after a reload. It's
+  proved that a replay keeps the wiring, costs the same climbs and rubs out no note. That it makes the
+  same bundles, tags and new notes as the moves themselves is only tested.
+- A score or a seal that's in the browser's storage is believed.
+
+A *job* is one try at one house. A *move* is a solder, snip, buzz, climb, tag, removed tag or switching
+on. Undoing and starting over aren't moves, and have their own lines.
+
+*Wires and moves*
 
 - The buzzer finds an end exactly when there's a continuous path to it, of any length, through
-  unbroken wires and the joints on either floor. Turning that answer into a glow and a sentence is
-  only tested.
+  unbroken wires and the joints on either floor.
 - Each cellar end matches one attic end, and the other way round. No move changes the wiring.
 - A solder joins the chosen ends and the bundles that they're in, and a snip cuts the chosen ends
-  loose. Neither makes or undoes any other joint, on either floor, and no other move changes a joint.
-- A solder is accepted exactly when the toolbox allows the bundles that it would leave. The only
-  other refusals within a job are of a buzz or a tag on an end that doesn't exist, of switching on
-  with tags that are missing or have blown a fuse already, and of any move in a lit house. A refused
-  move changes nothing.
-- The notebook is true. A trip's soldered groups are the joints that were left behind. A heard group
-  is exactly the ends that one of those reaches through sound wires, or a broken wire's end by itself.
-  No end is listed twice in either, and the count of ends that aren't noted is right.
-- After the first climb, a buzz is noted exactly when it meets no joint on its own floor. No note is
-  ever rubbed out, and a trip never changes once the next has begun.
-- The group that's looked up for an end's mark is its group in the notebook. Drawing the marks and
-  the notebook is only tested.
-- Each group of two or more that shares its size in a row gets a tie, a tie has just one group's ends,
-  and none runs over an end of another at the same height. That the page passes in the right row, and
-  draws the ties where they belong, is only tested.
+  loose. Neither changes any other joint, on either floor, and no other move changes a joint.
 - A tag replaces just those on its two ends, removing one leaves the rest, and no other move changes
   a tag. No attic end is ever tagged with two cellar ends.
 - Switching on lights the house exactly when every tag is right, and nothing else lights it.
-- A job starts at no climbs. The stairs add one, wrong tags add two, and all else is free, including
-  right tags. Nothing takes back a climb or forgets a blown fuse. A move costs the same when it's
-  replayed, for a saved job or for the target.
+- A job starts at no climbs. The stairs add one, switching on with wrong tags adds two, and all else is
+  free. No move takes back a climb or forgets a blown fuse.
+- A refused move changes nothing. The rules refuse just these: a solder that the house's iron or clamps
+  don't allow, a buzz or a tag on an end that doesn't exist, switching on with tags that are missing or
+  have blown a fuse already, and any move in a lit house.
+
+*The notebook*
+
+- The notebook is true. A trip's soldered groups are the joints that were left behind. A heard group
+  is exactly the ends that one of those reaches through unbroken wires, or a broken wire's end by itself.
+  No end is listed twice in either, and the count of ends that aren't noted is right.
+- After the first climb, a buzz is noted exactly when it meets no joint on its own floor. No move rubs
+  out a note, and a trip never changes once the next has begun.
+- An end's mark goes by its group in the notebook.
+- Each group of two or more that shares its size in a row gets a tie. A tie has just one group's ends,
+  and doesn't run over an end of another at the same height.
+
+*The check*
+
+- It offers a pair exactly when some fitting answer has it, and says that an end could be broken exactly
+  when some fitting answer has it broken. The true wiring always fits.
+- It counts a wire as settled exactly when all the fitting answers agree on it.
+- It objects to the tags exactly when no fitting answer has them all. If any tag is ruled out, it names
+  the lowest, with the earliest trip that rules it out alone, if one does.
+- Its answers depend only on the number of wires, whether one is broken, the notebook, the tags and the
+  picked end.
+
+*Saving, undoing and scores*
+
+- Each accepted move is added to the saved job.
+- An undo looks at the latest move that changed anything. If that changed only bundles or tags, the
+  saved job goes back to just before it, with the bundles and tags that both floors had then. Otherwise
+  the undo does nothing.
+- An undo changes no climb, note or fuse, and puts out no lit house. It touches no score and no seal.
+- Starting over clears the moves, and picks another of the house's 200 wirings by its number. That the
+  wires then differ is only tested.
+- A move, an undo or starting over is refused if the saved job is no longer the one that the player saw,
+  as when another tab has changed it. None of them touches another house.
 - A score is recorded exactly when a move lights the house, for the first time or in fewer climbs than
-  its best, and it has that job's climbs. That takes the right tags for the wiring that was dealt. No
-  move or rewiring loses a best score, makes it worse, or touches another house. That the page passes
-  in the right target is only tested, and a score that's in the browser's storage is believed.
-- Each accepted move is added to the saved job, and replaying that gives the job as it was left.
-  Starting over clears the moves and changes the seed.
-- An undo takes back the latest move that changed anything, exactly when that changed only bundles or
-  tags, and otherwise does nothing. It leaves just the moves before that one in the saved job, so
-  replaying them gives the job as it was then, with the same bundles and tags on both floors.
-- An undo changes no climb, note or fuse, and puts out no lit house. It touches no score, no seal and
-  no other house. The button, its keys and the words for what was undone are only tested.
-- A move, an undo or a fresh start names the job that the player saw. It's refused unless that's still
-  the current job, move for move, so it changes no other. That the page names the job that it showed is
-  only tested.
-- The check offers a pair exactly when some fitting answer has it, and an end as the broken wire's
-  exactly when some fitting answer has it broken. The true wiring always fits. A wire is counted as
-  settled exactly when all the fitting answers agree on it.
-- The check objects to the tags exactly when no fitting answer has them all. If any is ruled out, it
-  names the lowest, with the earliest trip that rules it out alone, or no trip if none does. Turning
-  all of this into sentences, flags, highlights and struck-out tags is only tested.
-- The check works from the number of wires, whether one is broken, and the notebook. Those, with the
-  tags and the picked end, decide its answers. That the page passes in the job on show is only tested.
-- A move seals a house exactly when it lights it within the target, with every wire settled. No move
-  or rewiring takes a seal away, or gives one to another house. As with scores, the target that's
-  passed in is only tested, and a seal that's in the browser's storage is believed.
+  its best. That takes the right tags for the wiring that was dealt, and the score is that job's climbs.
+- A house earns its seal exactly when a move lights it within the target, with every wire settled.
+- Neither a move nor starting over loses a best score, makes it worse, or takes a seal away.
 
 **Checked each time that a house is opened**
 
