@@ -1,5 +1,7 @@
+import random
 import ../rules/houses { House, Seed }
 import ../rules/job { Move }
+import ../rules/trips { Trip }
 
 type Place = Int where 0 <= it < 6
 
@@ -31,8 +33,8 @@ fn obedient_moves(job: Job) -> List<Move> {
   []
 }
 
-fn marks(job: Job, end: End) -> List<Size?> {
-  job.trips.filter(trip => trip.unheard() == 0).map(trip => trip.group_of(end)?.size)
+fn marks(trips: [Trip], end: End) -> List<Size?> {
+  trips.filter(trip => trip.unheard() == 0).map(trip => trip.group_of(end)?.size)
 }
 
 test "however far a player strays, obeying the coach lights the house" (seed: Seed, whims: Whims) {
@@ -55,10 +57,52 @@ test "however far a player strays, obeying the coach lights the house" (seed: Se
 
   for cellar in 0..6 {
     for attic in 0..6 {
-      below = marks(job, End { floor: :cellar, place: cellar })
-      if below == marks(job, End { floor: :attic, place: attic }) { job.apply(:tag(cellar, attic)) }
+      below = marks(job.trips, End { floor: :cellar, place: cellar })
+      if below == marks(job.trips, End { floor: :attic, place: attic }) {
+        job.apply(:tag(cellar, attic))
+      }
     }
   }
 
   expect job.after([:switch_on]).is_lit
+}
+
+// On each visit the player obeys, strays or only climbs on. They tire as they go, so that their
+// best notes are often old ones. After the last visit, they obey until it's time to tag.
+pub fn wandering_moves(edit rng: random.Rng, seed: Seed, visits: Int) -> List<Move> {
+  start = House.cottage.job(seed)
+  var moves = List<Move>()
+  for visit in 0..visits {
+    match rng.below(2 + visit) {
+      0 => while start.after(moves).trips.size == visit {
+        asked = obedient_moves(start.after(moves))
+        moves.extend(if asked.is_empty() { [Move.climb] } else { asked })
+      }
+      1 => {
+        moves.push(:snip(places(6)))
+        for _ in 0..rng.below(9) { moves.push(:buzz(rng.below(6))) }
+        for _ in 0..rng.below(4) { moves.push(:solder([rng.below(6), rng.below(6)])) }
+        moves.push(:climb)
+      }
+      else => moves.push(:climb)
+    }
+  }
+
+  for _ in 0..20 { moves.extend(obedient_moves(start.after(moves))) }
+  moves
+}
+
+fn tell_wires_apart(trips: [Trip]) -> Bool {
+  Set.of(places(6).map(place => marks(trips, End { floor: :cellar, place }))).size == 6
+}
+
+test "the coach sends a player to the notebook just when the last five trips leave wires alike" {
+  for number in 0..300 {
+    var rng = random.new(number)
+    seed = rng.below(200)
+    job = House.cottage.job(seed).after(wandering_moves(edit rng, seed, number % 15))
+    on_house = job.trips[max(0, job.trips.size - 5)..]
+    expect advice(job).contains("switch on") and tell_wires_apart(job.trips)
+    expect advice(job).contains("notebook") == not tell_wires_apart(on_house)
+  }
 }
