@@ -105,6 +105,11 @@ The same goes while you watch the electrician.
 
 - Only an end that's connected to the clipped one looks as if it buzzed. The clipped end is dark,
   with a red rim, whether or not anything answers.
+- The house has marks for the last five trips. If there were more, each floor names the earlier ones,
+  and says that they're in the notebook.
+- The coach has you tag by the marks only if those on the house tell the wires apart. If that takes the
+  earlier trips too, it sends you to the notebook, and asks for no climb. Either way, it goes by the
+  groups' sizes on trips that were fully buzzed.
 - A mark gives its group's size, by its number and its color. Where groups of two or more share a size
   in a row, a tie joins each one's marks: a line under the row, with a dot for each end.
 - A bundle's wires and knot have a color that no other on its floor has. That's its size's color,
@@ -217,8 +222,9 @@ on. Undoing and starting over aren't moves, and have their own lines.
   pinned too, and a test opens a save in the first version's format.
 - That starting over changes the wires, on all 1,400 wirings.
 - That following a house's hints leaves one labeling at the target, on each of its wirings, and that
-  obeying the coach lights the cottage from wherever a player has strayed. The hints' player was
-  written by hand from their words.
+  obeying the coach lights the cottage from wherever a player has strayed. One such player makes over a
+  dozen trips, and tags only by what the page shows and where the coach says to look. The hints' player
+  was written by hand from their words.
 - That a player is never put in a new game by an unreadable save without being told. A test cuts a
   save off at every byte, spoils its fields, and spoils it under an open tab.
 - That only connected ends glow. The test matches the floor's style sheet against the page, and doesn't

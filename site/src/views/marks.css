@@ -1,4 +1,5 @@
 .marks { display: grid; gap: 3px; padding-block: 4px }
+.left-off { margin: 0; font-size: 12px; font-style: italic; text-align: center; color: #cfc8c0 }
 
 .trip {
   display: flex;

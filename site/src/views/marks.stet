@@ -2,22 +2,20 @@
 import icons { Icon }
 import ../rules/ends { End, Floor }
 import ../rules/ties { Tie }
-import ../rules/trips { Trip }
+import ../rules/trips { Trip, left_off }
 import ../state/bench
 import ./colors
 import ./layout { row_width }
-
-// Older trips are only in the notebook, so that the house stays on the screen.
-const trips_shown = 5
 
 // This is in pixels, so that the ties are as far apart on a phone as anywhere.
 const lane_height = 6
 
 pub view Marks(trips: [Trip], wires: Size, floor: Floor) {
-  <div class="marks" aria-hidden="true">
-    for index in max(0, trips.size - trips_shown)..trips.size {
+  <div class="marks">
+    if left_off(trips) > 0 { <p class="left-off">{where_to_find(left_off(trips))}</p> }
+    for index in left_off(trips)..trips.size {
       trip = trips[index]
-      <div class="line trip-{index + 1}">
+      <div class="line trip-{index + 1}" aria-hidden="true">
         <span class="trip">
           <span class="wide-only">"Trip"</span>{index + 1}
           <Icon name={if trip.from == floor { icons.flame } else { icons.bell_ring }}/>
@@ -29,6 +27,12 @@ pub view Marks(trips: [Trip], wires: Size, floor: Floor) {
       </div>
     }
   </div>
+}
+
+table where_to_find(count: Size) -> Text {
+  1    => "Trip 1 is only in the notebook."
+  2    => "Trips 1 and 2 are only in the notebook."
+  else => "Trips 1 to {count} are only in the notebook."
 }
 
 view Mark(trip: Trip, end: End) {

@@ -3,6 +3,7 @@
 import ../rules/ends { End, names, places }
 import ../rules/job { Job }
 import ../rules/joints { Group }
+import ../rules/trips { Trip, left_off }
 
 pub fn advice(job: Job) -> Text {
   trip = job.trips.last() else return opening_advice(job)
@@ -15,11 +16,15 @@ pub fn advice(job: Job) -> Text {
     return "The joints on this floor would carry the buzz too. Snip them all, and then buzz."
   }
 
-  if are_marks_distinct(job, []) {
+  if are_marks_distinct(job, job.trips[left_off(job.trips)..], []) {
     return "A wire has the same marks at both ends, and now no two wires are alike. Take the tags, match them up, and switch on."
   }
 
-  if are_marks_distinct(job, job.joints(floor).bundles) {
+  if are_marks_distinct(job, job.trips, []) {
+    return "Your notes tell the wires apart, but the marks on the house aren't enough. See the notebook for the earlier trips' group sizes, then tag and switch on."
+  }
+
+  if are_marks_distinct(job, job.trips, job.joints(floor).bundles) {
     return "That gives every wire its own marks. Take the stairs to the {floor.other().name}."
   }
 
@@ -47,10 +52,11 @@ fn snipping_advice(job: Job, wanted: [Group]) -> Text? {
   "The bundle of {names(job.floor(), stray)} is in the way of the usual plan. Press its knot to snip it, unless you have a plan of your own."
 }
 
-// Whether each end on this floor would have its own marks, if these bundles added one more.
-fn are_marks_distinct(job: Job, bundles: [Group]) -> Bool {
+// Whether each end on this floor would have its own marks on these trips, if these bundles added
+// one more.
+fn are_marks_distinct(job: Job, trips: [Trip], bundles: [Group]) -> Bool {
   // A trip that was only partly buzzed may have no marks to match on the other floor.
-  finished = job.trips.filter(trip => trip.unheard() == 0)
+  finished = trips.filter(trip => trip.unheard() == 0)
   marks = places(job.wires()).map(
     place => (
       finished.map(trip => trip.group_of(End { floor: job.floor(), place })?.size),

@@ -53,7 +53,7 @@ test "however far a player strays, obeying the coach lights the house" (seed: Se
 
   climbs_astray = job.climbs()
   for _ in 0..20 { job = job.after(obedient_moves(job)) }
-  expect advice(job).contains("Take the tags") and job.climbs() <= climbs_astray + 3
+  expect advice(job).contains("switch on") and job.climbs() <= climbs_astray + 3
 
   for cellar in 0..6 {
     for attic in 0..6 {
