@@ -1,6 +1,9 @@
 // For as long as saving fails, the player is told so.
-import test_tabs { BrowserTab, css, role }
-import ./player { climb, go_to, light_cottage, open_house, press_ends, solder }
+import json
+import random
+import test_tabs { BrowserTab, css, open_tab, role }
+import ./player { climb, figures, go_to, light_cottage, open_house, press_ends, solder }
+import ./rules/progress { Progress }
 
 with test_tabs
 
@@ -47,4 +50,94 @@ test "with storage full, a phone warns from the first solder to the verdict, unt
   tab.set_storage_full(true)
   go_to(tab, "Inn")
   expect_clear_warning(tab)
+}
+
+// Whether a reload would bring back the house, the job and the bulbs that the page shows.
+fn is_stored(tab: BrowserTab) -> Bool {
+  stored =
+    json.try_decode<Progress>(tab.stored(:local, "cellar-to-attic") else "") else return false
+  job = stored.job()
+  tab.is_visible("The {stored.house.title}")
+    and [figures(tab)[0], figures(tab)[2]]
+      == ["{job.climbs()}", "{job.tags.pairs.size}/{job.wires()}"]
+    and tab.count(css(".knot"))
+      == job.joints(:cellar).bundles.size + job.joints(:attic).bundles.size
+    and tab.count(css(".bulbs .lit")) == stored.bests.values().sum(score => score.bulbs())
+}
+
+type Step = tag | undo | climb | visit | stay | start_over | watch | mute | reload
+
+// Returns whether the step was one that's saved.
+fn take_step(tab: BrowserTab, step: Step) -> Bool {
+  match step {
+    :tag => {
+      tab.click("Tags")
+      press_ends(tab, "1 A")
+    }
+    :undo => {
+      if tab.is_disabled("Undo") { return false }
+      tab.click("Undo")
+    }
+    :climb => {
+      tab.click("Iron")
+      climb(tab)
+    }
+    :visit => go_to(tab, if tab.is_visible("The Inn") { "Cottage" } else { "Inn" })
+    :stay => tab.click(css("[role=tab][aria-selected=true]"))
+    :start_over => {
+      tab.click("Start over")
+      tab.click("Rewire")
+    }
+    :watch => {
+      tab.click("Watch the electrician")
+      tab.click("Watch")
+      while_watching = is_warning(tab)
+      tab.click("Done")
+      expect while_watching == is_warning(tab)
+    }
+    :mute => {
+      tab.click("Turn sound on")
+      tab.click("Turn sound off")
+    }
+    :reload => tab.reload()
+  }
+
+  step is not (:stay | :mute | :reload)
+}
+
+test "whatever is done as storage fills and empties, the page warns just while saving fails" {
+  set_time_limit(120s)
+  var rng = random.new(each(0..4))
+  tab = open_house("cottage")
+  var steps = Step.all[..] + Step.all, has_failed = false
+  rng.shuffle(edit steps)
+  for step in steps {
+    is_full = rng.below(2) == 0
+    tab.set_storage_full(is_full)
+    if take_step(tab, step) { has_failed = is_full } else if step == :reload { has_failed = false }
+    if tab.is_visible("Dismiss") { tab.click("Dismiss") }
+    expect is_warning(tab) or is_stored(tab)
+    expect is_warning(tab) == has_failed
+  }
+}
+
+test "a tab that can't save over another's newer game goes on warning, and the other doesn't" {
+  tab = open_house("cottage")
+  other = open_tab("/")
+  tab.set_storage_full(true)
+  solder(tab, ["2 3"])
+  tab.set_storage_full(false)
+  climb(other)
+  light_cottage(tab)
+  expect is_warning(tab) and tab.has_text(css(".verdict"), in_verdict)
+  expect is_stored(other) and not is_warning(other)
+}
+
+test "a first visit warns too, when nothing was ever saved" {
+  tab = open_tab("/")
+  tab.set_storage_full(true)
+  for ends in ["1 2", "3 4"] {
+    solder(tab, [ends])
+    expect is_warning(tab)
+  }
 }
