@@ -41,6 +41,20 @@ The brief left these open:
   or choose another house in that tab. Opening the page leaves the stored text alone, and the next
   save keeps a copy under `cellar-to-attic.unread`. A tab that already has the game plays on with it.
 
+## When a save fails
+
+Play goes on. For as long as the latest save has failed, the foot of the toolbox says that progress isn't
+being saved, to a screen reader too. So do the verdict and the playback, which take the toolbox's place.
+That can't be dismissed, and the toolbox is no taller for it, so it covers no control. A verdict also says
+that its result isn't saved. Both go once a save succeeds, which stores all the play since.
+
+The ticket left these open:
+
+- Nothing is saved until the next move, undo, fresh start or change of house, so making room isn't enough.
+- If another tab saves meanwhile, this one goes on failing and warning until it's reloaded, so as not to
+  erase that tab's play.
+- The sound's switch isn't progress. If it can't be saved, it has its own notice, which can be dismissed.
+
 ## Undoing a slip
 
 "Undo" is in the toolbox with every tool, and its keys are U and Ctrl+Z. Each press takes back the latest
@@ -227,6 +241,8 @@ on. Undoing and starting over aren't moves, and have their own lines.
   was written by hand from their words.
 - That a player is never put in a new game by an unreadable save without being told. A test cuts a
   save off at every byte, spoils its fields, and spoils it under an open tab.
+- That the page warns whenever it shows play that isn't stored. A test takes every kind of step as
+  storage fills and empties, and compares the page with the stored game after each.
 - That only connected ends glow. The test matches the floor's style sheet against the page, and doesn't
   see pixels.
 - That the looks don't depend on the hidden wiring. A test compares the floors and the notebook on three
@@ -263,6 +279,7 @@ Of Stet's parts, the page uses the look, icons, tabs, dialog, toasts and shortcu
   the notebook has groups of any size rather than columns.
 - widgets/tooltips, since a reading has to stay in view without covering the ends.
 - widgets/toasts for the notice of a lost save, since on a phone a toast that stays covers the houses.
+- The storage slot's notice of a failed save, since it can be dismissed, and covers a phone's toolbox.
 - extra/undo, since it keeps a history of copies, which an old save doesn't have. A job is saved as its
   moves already, so Undo drops the last of those, and the save's format is as it was.
 - extra/zoomable, since the whole house fits a phone's width.

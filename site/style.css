@@ -55,6 +55,9 @@ dialog { border: 1px solid var(--line); background: var(--panel) }
   background: var(--panel);
 }
 
+/* The warning's line comes out of the spacing, so the toolbox hides no more of the house for it. */
+.toolbox:has(> .save-warning) { gap: 0.25rem; padding-block: 0.4rem }
+
 .toolbox .readout { min-height: 2lh; margin: 0 }
 .toolbox .buttons { display: flex; gap: 0.5rem }
 .toolbox .buttons button { flex: 1 }

@@ -141,3 +141,22 @@ test "a first visit warns too, when nothing was ever saved" {
     expect is_warning(tab)
   }
 }
+
+test "a refused move saves nothing, so the warning stays though there's room again" {
+  tab = open_house("inn")
+  tab.set_storage_full(true)
+  solder(tab, ["1 2"])
+  tab.set_storage_full(false)
+  solder(tab, ["3 4 5"])
+  expect tab.is_visible("This iron can only join two ends.") and is_warning(tab)
+}
+
+test "the toolbox hides no more of the house with the warning than without it" {
+  set_time_limit(120s)
+  tab = open_house("manor")
+  tab.resize(each(305, 390), 600)
+  before = tab.bounding_box(css(".toolbox"))
+  tab.set_storage_full(true)
+  solder(tab, ["1 2"])
+  expect is_warning(tab) and tab.bounding_box(css(".toolbox")).y >= before.y
+}

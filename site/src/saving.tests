@@ -47,7 +47,7 @@ test "play goes on when nothing can be saved, though the saved job is then anoth
   climb(tab)
   light_cottage(tab)
   expect tab.is_visible("Lit in 1 climb!")
-  expect tab.has_text(css("body"), "Your changes couldn't be saved on this device.")
+  expect tab.has_text(css("body"), "Your progress isn't being saved.")
 }
 
 test "an undo that can't be saved is made, and the page says that it isn't saved" {
@@ -56,7 +56,7 @@ test "an undo that can't be saved is made, and the page says that it isn't saved
   tab.set_storage_full(true)
   tab.click("Undo")
   expect knots(tab, "cellar").is_empty()
-  expect tab.has_text(css("body"), "Your changes couldn't be saved on this device.")
+  expect tab.has_text(css("body"), "Your progress isn't being saved.")
 }
 
 test "the first move counts when nothing is saved yet, in either of two tabs" {

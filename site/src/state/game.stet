@@ -8,7 +8,9 @@ import ../rules/progress { Outdated, Progress, Snapshot }
 
 var first_seed: Seed = Random.below(wirings_per_house)
 
-live saved = storage.slot("cellar-to-attic", Progress(@first_seed))
+// The slot's own notice can be dismissed, so the page draws `is_unsaved` in its place.
+live saved = storage.slot("cellar-to-attic", Progress(@first_seed), shows_notice: false)
+pub live is_unsaved = @saved.has_failed
 
 pub live house = @saved.value.house
 pub live seed = @saved.value.attempt().seed

@@ -2,6 +2,7 @@
 import icons { Icon }
 import ../state/replay { Showing }
 import ../words/narration
+import ./save_warning { SaveWarning }
 
 pub view Playback(showing: Showing) {
   <section class="toolbox" aria-label="The electrician's plan">
@@ -33,5 +34,6 @@ pub view Playback(showing: Showing) {
       </button>
       <button class="primary" on.click={replay.close()}>"Done"</button>
     </div>
+    <SaveWarning/>
   </section>
 }

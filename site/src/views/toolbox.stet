@@ -3,6 +3,7 @@ import icons { Drawing, Icon }
 import ../state/bench { Tool }
 import ../state/game
 import ./readout { Readout }
+import ./save_warning { SaveWarning }
 
 pub view Toolbox() {
   <section class="toolbox" aria-label="Toolbox">
@@ -27,6 +28,7 @@ pub view Toolbox() {
         <FloorButtons/>
       }
     </div>
+    <SaveWarning/>
   </section>
 }
 

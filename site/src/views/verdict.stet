@@ -5,6 +5,7 @@ import ../rules/job { Job }
 import ../rules/progress { Score, deserves_seal }
 import ../state/checking
 import ../state/game
+import ./save_warning { SaveWarning }
 
 pub view Verdict(job: Job) {
   score = Score { climbs: job.climbs(), target: game.plan.target }
@@ -17,6 +18,7 @@ pub view Verdict(job: Job) {
       }
     </div>
     <h3>"Lit in {score.climbs.with_noun("climb", "climbs")}!"</h3>
+    if game.is_unsaved { <p class="danger"><strong>"This result isn't saved."</strong></p> }
     <p>{comparison(score)}</p>
     <p class="certainty">
       if open_wires == 0 {
@@ -47,6 +49,7 @@ pub view Verdict(job: Job) {
         </button>
       }
     </div>
+    <SaveWarning/>
   </section>
 }
 

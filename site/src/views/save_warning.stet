@@ -1,0 +1,11 @@
+// The line at the foot of the toolbox, for as long as saving fails.
+import icons { Icon }
+import ../state/game
+
+pub view SaveWarning() {
+  if game.is_unsaved {
+    <p class="save-warning" role="alert">
+      <Icon name={icons.triangle_alert}/>"Your progress isn't being saved."
+    </p>
+  }
+}
