@@ -7,7 +7,7 @@ This is a web page of HTML and SVG, written in Stet. Stet's pages are experiment
 been tried only in Chromium. It needs Node 22.15 or later to build.
 
     stet run --watch    # serves it at http://127.0.0.1:8080
-    stet test           # runs the tests
+    stet test           # runs the tests, and with --scripts those in test/ too
     stet prove          # proves the claims
     stet release        # writes the site to site/dist
 
@@ -133,6 +133,9 @@ The same goes while you watch the electrician.
 - Where several groups share a size, nothing tells, or seems to tell, which heard group is which
   soldered one. How the marks and the notebook look depends only on what you've soldered, heard and
   tagged, and never on the hidden wiring.
+- In a high-contrast theme, dark or light, a picked end is filled, the clipped end has a thick square
+  rim, and one that buzzed is round and filled. A ruled-out tag is filled and struck through. A bulb is
+  a ring, which is filled in once it's earned.
 - Commas part the ends in a notebook group, for the eye and for a screen reader.
 - In a window 390 px wide, each end has at least 24 px to press, with its marks and tag in line.
 
@@ -245,6 +248,9 @@ on. Undoing and starting over aren't moves, and have their own lines.
   storage fills and empties, and compares the page with the stored game after each.
 - That only connected ends glow. The test matches the floor's style sheet against the page, and doesn't
   see pixels.
+- That the looks can be told apart in a high-contrast theme. Two scripts in test/ force dark and light
+  colors in Chromium, and compare pixels. One of them tries every look that a view turns on and off,
+  but for a list of decorations. Nobody has tried a real theme.
 - That the looks don't depend on the hidden wiring. A test compares the floors and the notebook on three
   wirings that sound alike, with the check off and on. Another tries the wires' colors on every mix of
   bundle sizes.

@@ -74,3 +74,7 @@ dialog { border: 1px solid var(--line); background: var(--panel) }
   /* A control that takes the focus is scrolled clear of the toolbox. */
   .scene button { scroll-margin-bottom: 12rem }
 }
+
+@media (forced-colors: active) {
+  .toolbox .segmented [aria-pressed="true"] { background: Highlight; color: HighlightText }
+}

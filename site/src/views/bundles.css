@@ -35,6 +35,11 @@ path { fill: none; transition: d 0.25s ease-out, stroke 0.25s }
 .scissors, .knot:enabled:is(:hover, :focus-visible) .size { display: none }
 .knot:enabled:is(:hover, :focus-visible) .scissors { display: block }
 
+@media (forced-colors: active) {
+  .sleeve.picked, .lead { stroke: Highlight }
+  .knot, .knot.waiting { background: Canvas }
+}
+
 @keyframes cool-down {
   from { box-shadow: 0 0 26px 12px #ffb347 }
 }

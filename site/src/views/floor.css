@@ -104,6 +104,16 @@ h3 {
   .caption { justify-self: center; writing-mode: vertical-rl; rotate: 180deg; font-size: 9px; line-height: 1 }
 }
 
+/* A high-contrast theme drops fills and glows, so each look has the theme's colors and its own shape. */
+@media (forced-colors: active) {
+  .wire-end:enabled[aria-pressed="true"] { background: Highlight; color: HighlightText; box-shadow: none }
+  .floor .cells .wire-end:is(.clipped, .buzzing) { forced-color-adjust: none; border: 2px solid CanvasText; outline-color: CanvasText; box-shadow: none }
+  .floor .cells .wire-end.clipped { border-block-width: 7px; border-radius: 0; background: Canvas; color: CanvasText }
+  .floor .cells .wire-end.buzzing { border-radius: 1.125rem; background: Mark; color: MarkText }
+  .wire-end:is(.clipped, .probed)::after { background: CanvasText }
+  .tag.ruled-out { forced-color-adjust: none; background: CanvasText; color: Canvas; text-decoration: line-through }
+}
+
 @keyframes rattle {
   25% { rotate: -7deg }
   75% { rotate: 7deg }

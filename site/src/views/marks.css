@@ -38,3 +38,7 @@
 @container (width < 24rem) {
   .trip :global(svg) { display: none }
 }
+
+@media (forced-colors: active) {
+  .mark.companion { outline: 2px solid }
+}

@@ -26,3 +26,7 @@ li { margin: 0; padding: 0 4px; border-radius: 6px; font-size: 0.75rem; font-wei
 li.unheard { font-style: italic; font-weight: 400; color: #5e5240 }
 sup { font-style: italic; line-height: 0; color: #6e1c0b }
 .name.pointed { border-radius: 2px; background: white; box-shadow: 0 0 0 2px white }
+
+@media (forced-colors: active) {
+  .name.pointed { outline: 2px solid }
+}

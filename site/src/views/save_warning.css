@@ -11,3 +11,7 @@
   font-weight: 700;
   line-height: 1.15rem;
 }
+
+@media (forced-colors: active) {
+  .save-warning { outline: 1px solid; outline-offset: -1px }
+}

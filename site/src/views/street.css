@@ -22,3 +22,12 @@
   .sign { width: 1.2rem; height: 1.2rem }
   .address { justify-items: center; font-size: 0.68rem }
 }
+
+@media (forced-colors: active) {
+  .sign.lit { color: inherit }
+
+  /* A bulb is a ring, which is filled in once it's earned. */
+  .bulbs { gap: 2px }
+  .bulbs i { width: 8px; height: 8px; border: 1px solid; background: none }
+  .bulbs .lit { border-width: 4px; box-shadow: none }
+}

@@ -8,3 +8,8 @@ p { margin: 0 }
 
 .seal { display: flex; justify-content: center; align-items: center; gap: 0.4rem; font-weight: 700; color: var(--seal) }
 .rosette { width: 1.75rem; height: 1.75rem; fill: currentColor; fill-opacity: 0.35 }
+
+@media (forced-colors: active) {
+  .award svg { color: CanvasText; stroke-width: 1 }
+  .award .lit { color: CanvasText; fill: CanvasText; stroke-width: 2; filter: none }
+}
