@@ -1,6 +1,7 @@
 import test_tabs { css, open_tab }
 import ./player {
-  climb, figures, go_to, knots, light_cottage, marks, open_house, open_save, solder, tags,
+  climb, figures, go_to, knots, light_cottage, marks, open_house, open_save, press_ends, readout,
+  solder, tags,
 }
 import ./rules/houses { House }
 
@@ -26,6 +27,23 @@ test "an old save opens with its joints, notes, tags and score on the same wires
 
   go_to(tab, "Cottage")
   expect tab.is_visible("Lit in 3 climbs!") and tab.count(css(".bulbs .lit")) == 2
+}
+
+test "a snip and a removed tag are in the job that's shown, before and after a reload" {
+  tab = open_house("cottage")
+  solder(tab, ["1 2 3"])
+  press_ends(tab, "3")
+  tab.click("Snip these")
+  tab.click("Tags")
+  press_ends(tab, "1 E 2 C 1")
+  tab.click("Remove tag")
+  for _ in 0..2 {
+    expect knots(tab, "cellar") == ["Snip 1 and 2"] and tags(tab, "cellar") == "· C · · · ·"
+    tab.click("Buzzer")
+    press_ends(tab, "1")
+    expect readout(tab) == "Bzzz! 1 is connected to 2."
+    tab.reload()
+  }
 }
 
 // The wirings are pinned in native code, but players get them from the page's JavaScript.
