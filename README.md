@@ -11,6 +11,8 @@ been tried only in Chromium. It needs Node 22.15 or later to build.
     stet prove          # proves the claims
     stet release        # writes the site to site/dist
 
+`slow/broken_replays.py` spoils the rebuilding of a job in five ways, and expects the proofs to fail each.
+
 ## How to play
 
 1. With the **iron**, pick some ends and solder them into a bundle. Press a knot to snip it.
@@ -159,9 +161,7 @@ The proofs are about the rules in site/src/rules. All of them share these gaps:
 - They don't show that the code can't panic or hang.
 - They stop short of the page. It's only tested that each control makes the right move, that the page
   hands the rules the right job, row of marks and target, and that it shows their answers faithfully.
-- The page rebuilds a job by replaying its saved moves, after every move as well as after a reload. It's
-  proved that a replay keeps the wiring, costs the same climbs and rubs out no note. That it makes the
-  same bundles, tags and new notes as the moves themselves is only tested.
+- It's only tested that the moves come back from the browser's storage as they were written.
 - A score or a seal that's in the browser's storage is believed.
 
 A *job* is one try at one house. A *move* is a solder, snip, buzz, climb, tag, removed tag or switching
@@ -207,6 +207,9 @@ on. Undoing and starting over aren't moves, and have their own lines.
 *Saving, undoing and scores*
 
 - Each accepted move is added to the saved job.
+- The page rebuilds a job by replaying its saved moves, after every move as well as after a reload. A
+  rebuilt job has exactly the bundles, tags and notes that its moves made. It starts with none, and each
+  move in turn does to them just what's said above. It also keeps the wiring, and costs the same climbs.
 - An undo looks at the latest move that changed anything. If that changed only bundles or tags, the
   saved job goes back to just before it, with the bundles and tags that both floors had then. Otherwise
   the undo does nothing.

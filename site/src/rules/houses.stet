@@ -33,6 +33,7 @@ pub fn House.wiring(self, seed: Seed) -> Wiring {
 
 pub fn House.job(self, seed: Seed) -> Job {
   claim result.climbs() == 0 and not result.is_lit and result.limit == @limit
+  claim result.is_untouched()
 
   Job(@wiring(seed), @limit)
 }

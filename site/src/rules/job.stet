@@ -64,8 +64,7 @@ pub spec fn are_right(tags: Tags, wiring: Wiring) -> Bool {
 pub fn Job.new(wiring: Wiring, limit: Limit) -> Job {
   claim identical(result.circuit.wiring, wiring) and result.limit == limit
   claim result.climbs() == 0 and result.floor() == :cellar and not result.is_lit
-  claim result.tags.pairs.size == 0
-    and every floor: Floor { result.joints(floor).bundles.size == 0 }
+  claim result.is_untouched()
 
   Job { circuit: Circuit { wiring }, limit }
 }
@@ -163,35 +162,66 @@ pub spec fn Job.has_noted(self, before: [Group], place: Int) -> Bool {
     and every group in trip.heard { group.has(place) or before.has(group) }
 }
 
+// Only a solder or a snip changes this floor's joints, and the other floor's are out of reach.
+pub spec fn joints_follow(before: Job, move: Move, after: Job) -> Bool {
+  here = before.floor()
+  identical(after.joints(here.other()), before.joints(here.other())) and match move {
+    :solder(chosen) => is_soldering(before.joints(here), chosen, before.wires(), after.joints(here))
+    :snip(chosen) => is_snipping(before.joints(here), chosen, after.joints(here))
+    else => identical(after.joints(here), before.joints(here))
+  }
+}
+
+// The tags that are judged are those that the player wrote.
+pub spec fn tags_follow(before: Job, move: Move, after: Job) -> Bool {
+  match move {
+    :tag(cellar, attic) => is_tying(before.tags, cellar, attic, after.tags)
+    :untag(cellar) => is_untying(before.tags, cellar, after.tags)
+    else => identical(after.tags, before.tags)
+  }
+}
+
+// Every trip is counted. After the first, a buzz is noted unless it meets a joint on this floor.
+// Nothing else is.
+pub spec fn notes_follow(before: Job, move: Move, after: Job) -> Bool {
+  count = before.trips.size
+  keeps_notes(before.trips, after.trips)
+    and after.trips.size == count + Int(move == :climb)
+    and match move {
+      :buzz(place) if before.can_note(place) =>
+        after.has_noted(before.trips[count - 1].heard, place)
+      :climb => after.trips[count].heard.is_empty()
+      else => identical(after.trips, before.trips)
+    }
+}
+
+// `after` is the job that this move makes of `before`. A refused move changes nothing.
+pub spec fn follows(before: Job, move: Move, after: Job) -> Bool {
+  if not before.allows(move) { return identical(after, before) }
+  identical(after.circuit.wiring, before.circuit.wiring)
+    and after.limit == before.limit
+    and joints_follow(before, move, after)
+    and tags_follow(before, move, after)
+    and notes_follow(before, move, after)
+    and after.climbs() == before.climbs() + before.cost(move)
+    and after.is_lit == (move == :switch_on and are_right(before.tags, before.circuit.wiring))
+}
+
+// Nothing has been soldered, tagged or noted.
+pub spec fn Job.is_untouched(self) -> Bool {
+  @trips.is_empty()
+    and @tags.pairs.size == 0
+    and every floor: Floor { @joints(floor).bundles.size == 0 }
+}
+
 pub fn Job.apply(edit self, move: Move) {
   claim succeeds == (old self).allows(move)
   claim if fails { identical(self, old self) }
   claim identical(@circuit.wiring, old @circuit.wiring) and @limit == old @limit
-
-  // Only a solder or a snip changes this floor's joints.
-  spec here = old @floor()
-  spec joints_before = old @joints(@floor())
-  claim if succeeds {
-    match move {
-      :solder(chosen) => is_soldering(joints_before, chosen, @wires(), @joints(here))
-      :snip(chosen) => is_snipping(joints_before, chosen, @joints(here))
-      else => identical(@joints(here), joints_before)
-    }
-  }
-
-  // The other floor's joints are out of reach, and every trip there is counted.
-  claim identical(@circuit.joints(old @floor().other()), old @circuit.joints(@floor().other()))
-  claim @trips.size == old @trips.size + if succeeds and move == :climb { 1 } else { 0 }
-  claim if move == :switch_on { @is_lit == are_right(old @tags, @circuit.wiring) }
-
-  // After the first climb, a buzz is noted unless it meets a joint on this floor. Nothing else is.
-  claim if succeeds {
-    match move {
-      :buzz(place) if @can_note(place) => @has_noted((old @trips)[@trips.size - 1].heard, place)
-      :climb => @trips[@trips.size - 1].heard.is_empty()
-      else => identical(@trips, old @trips)
-    }
-  }
+  claim if succeeds { joints_follow(old self, move, self) }
+  claim if succeeds { tags_follow(old self, move, self) }
+  claim if succeeds { notes_follow(old self, move, self) }
+  claim @floor() == if succeeds and move == :climb { old @floor().other() } else { old @floor() }
 
   // Each move is charged in full, and wrong tags are remembered.
   claim if succeeds { @climbs() == old @climbs() + old @cost(move) }
@@ -199,17 +229,8 @@ pub fn Job.apply(edit self, move: Move) {
     identical(@blown[@blown.size - 1], @tags)
   }
 
-  claim @floor() == if succeeds and move == :climb { here.other() } else { here }
-
-  // The tags that are judged are those that the player wrote, and only the switch judges them.
-  claim if succeeds {
-    match move {
-      :tag(cellar, attic) => is_tying(old @tags, cellar, attic, @tags)
-      :untag(cellar) => is_untying(old @tags, cellar, @tags)
-      else => identical(@tags, old @tags)
-    }
-  }
-
+  // Only the switch judges the tags.
+  claim if move == :switch_on { @is_lit == are_right(old @tags, @circuit.wiring) }
   claim if move != :switch_on { @is_lit == old @is_lit }
 
   if @is_lit { fail Refusal.finished }
@@ -226,11 +247,7 @@ pub fn Job.apply(edit self, move: Move) {
 
 // Returns the job after one move, or as it was if the move is refused.
 pub fn Job.after_one(take self, move: Move) -> Job {
-  claim if old @allows(move) {
-    result.climbs() == old @climbs() + old @cost(move) and keeps_notes(old @trips, result.trips)
-  } else {
-    identical(result, old self)
-  }
+  claim follows(old self, move, result)
 
   @apply(move) catch _ { return self }
   self

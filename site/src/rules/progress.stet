@@ -3,7 +3,7 @@
 import json { Json }
 import ./deduction/findings { Findings }
 import ./houses { House, Seed, wirings_per_house }
-import ./job { Job, Move, are_right }
+import ./job { Job, Move, are_right, follows }
 import ./undoing { History, is_slip }
 
 pub data Attempt is Json { seed: Seed, moves: List<Move> = [] }
@@ -56,7 +56,9 @@ pub fn Progress.snapshot(self) -> Snapshot { Snapshot { house: @house, attempt: 
 
 pub fn Progress.job(self) -> Job { @house.job(@attempt().seed).after(@attempt().moves) }
 
+// The page shows this job, which is a fresh one after every saved move.
 pub fn Progress.history(self) -> History {
+  claim identical(result.job, @house.job(@attempt().seed).replayed(@attempt().moves))
   claim if @job() returns rebuilt { identical(result.job, rebuilt) }
   claim every at: Int { (result.slip == at) == @has_slip_at(at) }
 
@@ -107,6 +109,7 @@ pub fn Progress.make(edit self, seen: Snapshot, move: Move, target: Size) {
   }
 
   claim if seen == old @snapshot() and @job() returns rebuilt { identical(rebuilt, done) }
+  claim if succeeds and @job() returns rebuilt { follows(old @job(), move, rebuilt) }
   claim keeps_other_houses(old self, self)
 
   // A score is recorded exactly when the move lights the house, for the first time or in fewer

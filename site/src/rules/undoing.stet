@@ -1,7 +1,7 @@
 // Which move can be taken back. Bundles and tags are free to change, but what a climb, a note or
 // the main switch has shown can't be unseen, so undoing never goes back past one of those.
 import ./ends { Floor }
-import ./job { Job, Move }
+import ./job { Job, Move, follows }
 import ./joints { Group }
 import ./tags { Tags }
 
@@ -39,7 +39,13 @@ pub data History { job: Job, slip: Size? }
 
 // The page needs both after every move, so one replay finds them.
 pub fn History.new(start: Job, moves: [Move]) -> History {
+  // The replay begins with `start`, and does just what each move does, in turn.
   claim identical(result.job, start.replayed(moves))
+    and identical(start.replayed(moves[..0]), start)
+  claim every at, move in moves {
+    follows(start.replayed(moves[..at]), move, start.replayed(moves[..at + 1]))
+  }
+
   claim every at: Int { (result.slip == at) == is_slip(start, moves, moves.size, at) }
   claim if result.slip is some(at) { have_same_record(start.replayed(moves[..at]), result.job) }
 

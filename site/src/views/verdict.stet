@@ -18,7 +18,9 @@ pub view Verdict(job: Job) {
       }
     </div>
     <h3>"Lit in {score.climbs.with_noun("climb", "climbs")}!"</h3>
-    if game.is_unsaved { <p class="danger"><strong>"This result isn't saved."</strong></p> }
+    if game.is_unsaved {
+      <p class="danger"><strong>"This result isn't saved."</strong></p>
+    }
     <p>{comparison(score)}</p>
     <p class="certainty">
       if open_wires == 0 {
