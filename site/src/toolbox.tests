@@ -1,0 +1,32 @@
+// The toolbox holds all of its buttons and words, in a window as narrow as 305 px.
+import test_tabs { BrowserTab, css }
+import ./player { open_house, press_ends, solder }
+
+with test_tabs
+
+fn expect_fit(tab: BrowserTab) {
+  expect not tab.overflows_horizontally(css("html, .toolbox, .toolbox :is(button, p)"))
+  frame = tab.bounding_box(css(".toolbox"))
+  window = tab.bounding_box(css("html"))
+  expect 0.0 <= frame.x and frame.x + frame.width <= window.width
+  for part in tab.bounding_boxes(css(".toolbox :is(button, p)")) {
+    expect frame.x < part.x and part.x + part.width < frame.x + frame.width
+    expect frame.y < part.y and part.y + part.height < frame.y + frame.height
+  }
+}
+
+test "at 305 px, the buttons for picked ends and for tags are inside the toolbox" {
+  set_time_limit(120s)
+  tab = open_house("manor")
+  tab.resize(305, 800)
+  solder(tab, ["1 2"])
+  press_ends(tab, "2 3")
+  expect tab.texts(css(".toolbox button")).join("|")
+    == "Iron|Buzzer|Tags|Undo|Solder|Snip these|Let go"
+  expect_fit(tab)
+
+  tab.click("Tags")
+  press_ends(tab, "1 G 1")
+  expect tab.is_visible("Remove tag") and tab.is_visible("Switch on")
+  expect_fit(tab)
+}
