@@ -1,6 +1,6 @@
 // The toolbox holds all of its buttons and words, in a window as narrow as 305 px.
 import test_tabs { BrowserTab, css }
-import ./player { open_house, press_ends, solder }
+import ./player { go_to, light_cottage, open_house, press_ends, solder }
 
 with test_tabs
 
@@ -29,4 +29,37 @@ test "at 305 px, the buttons for picked ends and for tags are inside the toolbox
   press_ends(tab, "1 G 1")
   expect tab.is_visible("Remove tag") and tab.is_visible("Switch on")
   expect_fit(tab)
+}
+
+test "whatever the toolbox holds is whole and inside it, from 305 px up" {
+  set_time_limit(120s)
+  tab = open_house("manor")
+  tab.set_storage_full(true)
+  solder(tab, ["1 2 3 10 11 12"])
+  match each("stairs", "picked", "reading", "tags", "playback", "verdict") {
+    "picked" => press_ends(tab, "2 3")
+    "reading" => {
+      tab.click("Buzzer")
+      press_ends(tab, "1")
+    }
+    "tags" => {
+      tab.click("Tags")
+      press_ends(tab, "1 G 1")
+    }
+    "playback" => {
+      tab.click("Watch the electrician")
+      tab.click("Watch")
+      tab.click("Pause")
+    }
+    "verdict" => {
+      go_to(tab, "Cottage")
+      light_cottage(tab)
+    }
+    else => {}
+  }
+
+  for width in [305, 320, 331, 345, 360, 390, 959, 960] {
+    tab.resize(width, 800)
+    expect_fit(tab)
+  }
 }
