@@ -132,6 +132,8 @@ export async function withTab(steps) {
   if (process.env.STET_NO_BROWSER_SANDBOX === "1") flags.push("--no-sandbox");
   const chromium = spawn(process.env.CHROME_PATH ?? "chromium", flags, {
     stdio: ["ignore", "ignore", "ignore", "pipe", "pipe"],
+    env: { ...process.env, TMPDIR: profile },
+    detached: true,
   });
   const closed = once(chromium, "close");
   const send = connect(chromium);
@@ -145,7 +147,8 @@ export async function withTab(steps) {
   try {
     await Promise.race([play(), closed.then(() => { throw new Error("Chromium stopped."); })]);
   } finally {
-    chromium.kill();
+    // Its helper processes go with it, or they could still be writing as the profile is removed.
+    if (chromium.exitCode === null && chromium.pid) process.kill(-chromium.pid, "SIGKILL");
     await closed;
     server.close();
     rmSync(profile, { recursive: true, force: true, maxRetries: 5 });
