@@ -140,6 +140,8 @@ The same goes while you watch the electrician.
   a ring, which is filled in once it's earned.
 - Commas part the ends in a notebook group, for the eye and for a screen reader.
 - In a window 390 px wide, each end has at least 24 px to press, with its marks and tag in line.
+- From 305 px up, the toolbox's buttons and words are whole and inside its frame, and the page doesn't
+  scroll sideways.
 
 ## Limits
 
@@ -263,7 +265,8 @@ on. Undoing and starting over aren't moves, and have their own lines.
 - That watching the electrician earns no seal, and that the check saves nothing. Its answers are also
   compared with trying every wiring of up to six wires.
 - That each knot hangs between its ends and clear of the others, on 3,000 random floors.
-- Which snips keep the picked ends, and the ends' width in Chromium at 375 to 448 px.
+- Which snips keep the picked ends, the ends' width in Chromium at 375 to 448 px, and the toolbox's
+  fit at eight widths from 305 px.
 - How many tags are said to be wrong, which reason a refusal gives, the bulbs, the browser's storage,
   two tabs at once, that a reading goes when the joints change, which move each control makes, and
   what the page draws.

@@ -59,13 +59,18 @@ dialog { border: 1px solid var(--line); background: var(--panel) }
 .toolbox:has(> .save-warning) { gap: 0.25rem; padding-block: 0.4rem }
 
 .toolbox .readout { min-height: 2lh; margin: 0 }
+
+/* Buttons share a row's spare room, so they need little padding. With larger text, a row wraps. */
 .toolbox .buttons { display: flex; gap: 0.5rem }
 .toolbox .buttons button { flex: 1 }
-.toolbox .tools { display: grid; grid-template-columns: 1fr auto; gap: 0.5rem }
-.toolbox .tools button { gap: 0.35rem; padding-inline: 0.5rem }
+.toolbox button { padding-inline: 0.5rem }
+.toolbox .tools { display: flex; gap: 0.5rem }
+.toolbox > :is(.tools, .buttons) { flex-wrap: wrap }
+.toolbox .tools button { gap: 0.35rem }
 .toolbox .tools > button, .toolbox .buttons:not(.segmented) button:not(.primary) { background: var(--line) }
 .toolbox button:enabled:hover { filter: brightness(1.15) }
-.toolbox .segmented { width: auto; gap: 0; background: var(--night) }
+.toolbox .segmented { flex: 1; width: auto; gap: 0; background: var(--night) }
+.toolbox .segmented button { padding-inline: 0.25rem }
 .toolbox .segmented [aria-pressed="true"] { background: var(--paper); color: var(--ink) }
 
 @media (width < 60rem) {
@@ -73,6 +78,10 @@ dialog { border: 1px solid var(--line); background: var(--panel) }
 
   /* A control that takes the focus is scrolled clear of the toolbox. */
   .scene button { scroll-margin-bottom: 12rem }
+}
+
+@media (width < 21rem) {
+  .toolbox { padding-inline: 0.4rem }
 }
 
 @media (forced-colors: active) {
