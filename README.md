@@ -211,7 +211,7 @@ on. Undoing and starting over aren't moves, and have their own lines.
 - Each accepted move is added to the saved job.
 - The page rebuilds a job by replaying its saved moves, after every move as well as after a reload. A
   rebuilt job has exactly the bundles, tags and notes that its moves made. It starts with none, and each
-  move in turn does to them just what's said above. It also keeps the wiring, and costs the same climbs.
+  move in turn does to them just what's said above. It also has the same wiring, climbs and fuses.
 - An undo looks at the latest move that changed anything. If that changed only bundles or tags, the
   saved job goes back to just before it, with the bundles and tags that both floors had then. Otherwise
   the undo does nothing.

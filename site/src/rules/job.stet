@@ -198,12 +198,19 @@ pub spec fn notes_follow(before: Job, move: Move, after: Job) -> Bool {
 // `after` is the job that this move makes of `before`. A refused move changes nothing.
 pub spec fn follows(before: Job, move: Move, after: Job) -> Bool {
   if not before.allows(move) { return identical(after, before) }
+  fuses = if move == :switch_on and not after.is_lit {
+    before.blown + [before.tags]
+  } else {
+    before.blown[..]
+  }
+
   identical(after.circuit.wiring, before.circuit.wiring)
     and after.limit == before.limit
     and joints_follow(before, move, after)
     and tags_follow(before, move, after)
     and notes_follow(before, move, after)
     and after.climbs() == before.climbs() + before.cost(move)
+    and identical(after.blown[..], fuses)
     and after.is_lit == (move == :switch_on and are_right(before.tags, before.circuit.wiring))
 }
 
