@@ -244,13 +244,13 @@ on. Undoing and starting over aren't moves, and have their own lines.
   pinned too, and a test opens a save in the first version's format.
 - That starting over changes the wires, on all 1,400 wirings.
 - That following a house's hints leaves one labeling at the target, on each of its wirings, and that
-  obeying the coach lights the cottage from wherever a player has strayed. One such player makes over a
-  dozen trips, and tags only by what the page shows and where the coach says to look. The hints' player
-  was written by hand from their words.
+  obeying the coach lights the cottage from wherever a player has strayed. One such player strays for up
+  to eleven trips, and tags only by what the page shows and where the coach says to look. The hints'
+  player was written by hand from their words.
 - That a player is never put in a new game by an unreadable save without being told. A test cuts a
   save off at every byte, spoils its fields, and spoils it under an open tab.
-- That the page warns whenever it shows play that isn't stored. A test takes every kind of step as
-  storage fills and empties, and compares the page with the stored game after each.
+- That the page warns whenever it shows play that isn't stored. A test moves, undoes, starts over and
+  changes house as storage fills and empties, and compares the page with the stored game after each step.
 - That only connected ends glow. The test matches the floor's style sheet against the page, and doesn't
   see pixels.
 - That the looks can be told apart in a high-contrast theme. Two scripts in test/ force dark and light
