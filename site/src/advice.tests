@@ -1,5 +1,8 @@
 import test_tabs { BrowserTab, css }
-import ./player { climb, go_to, light_cottage, marks, open_house, press_ends, solder }
+import ./player {
+  climb, go_to, light_cottage, make_first_trip, make_second_trip, marks, open_house, press_ends,
+  solder, start_over,
+}
 
 with test_tabs
 
@@ -31,11 +34,8 @@ test "doing as the coach says lights the cottage in two climbs" {
 
 test "the coach doesn't say to tag if the first trip was never buzzed" {
   tab = open_house("cottage")
-  solder(tab, ["2 3", "4 5 6"])
-  climb(tab)
-  tab.click("Iron")
-  solder(tab, ["A B E", "C D"])
-  climb(tab)
+  make_first_trip(tab)
+  make_second_trip(tab)
   tab.click("Snip all")
   press_ends(tab, "1 2 5")
   expect advice(tab).ends_with("solder 1, 2 and 5 together, and then 3 and 6.")
@@ -54,8 +54,7 @@ test "hints come one at a time, and asking in one house doesn't spoil the next" 
 
 test "the coach has a stray joint snipped, since soldering over it would merge the bundles" {
   tab = open_house("cottage")
-  solder(tab, ["2 3", "4 5 6"])
-  climb(tab)
+  make_first_trip(tab)
   press_ends(tab, "A B E")
   tab.click("Iron")
   solder(tab, ["B C"])
@@ -74,16 +73,13 @@ fn left_off(tab: BrowserTab) -> List<Text> { tab.texts(css(".left-off")) }
 
 test "the coach sends the player to the notebook when the marks that matter are left off" {
   tab = open_house("cottage")
-  solder(tab, ["2 3", "4 5 6"])
-  climb(tab)
+  make_first_trip(tab)
   press_ends(tab, all_letters)
   climb(tab)
   tab.click("Snip all")
   for _ in 0..3 { climb(tab) }
   press_ends(tab, all_letters)
-  tab.click("Iron")
-  solder(tab, ["A B E", "C D"])
-  climb(tab)
+  make_second_trip(tab)
   press_ends(tab, all_numbers)
   expect advice(tab)
     == "Your notes tell the wires apart, but the marks on the house aren't enough. See the notebook for the earlier trips' group sizes, then tag and switch on."
@@ -96,12 +92,9 @@ test "the coach keeps to the marks on the house when they're enough, though a tr
   tab = open_house("cottage")
   for _ in 0..4 { climb(tab) }
   tab.click("Iron")
-  solder(tab, ["2 3", "4 5 6"])
-  climb(tab)
+  make_first_trip(tab)
   press_ends(tab, all_letters)
-  tab.click("Iron")
-  solder(tab, ["A B E", "C D"])
-  climb(tab)
+  make_second_trip(tab)
   tab.click("Snip all")
   press_ends(tab, all_numbers)
   expect advice(tab)
@@ -118,7 +111,6 @@ test "both floors name the trips whose marks are left off, until the house is st
     expect left_off(tab) == List.filled(2, "{trips} only in the notebook.")
   }
 
-  tab.click("Start over")
-  tab.click("Rewire")
+  start_over(tab)
   expect left_off(tab).is_empty()
 }

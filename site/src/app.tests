@@ -1,6 +1,7 @@
 import test_tabs { css, open_tab }
 import ./player {
   figures, go_to, knots, manor_after_two_trips, open_house, press_ends, readout, solder,
+  start_watching,
 }
 
 with test_tabs
@@ -52,8 +53,7 @@ test "the keys do nothing behind the help, or while the electrician works" {
   tab.click("Back to work")
   expect figures(tab)[0] == "0"
 
-  tab.click("Watch the electrician")
-  tab.click("Watch")
+  start_watching(tab)
   tab.press("c")
   tab.click("Done")
   expect figures(tab)[0] == "0"

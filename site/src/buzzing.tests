@@ -1,13 +1,12 @@
 // The cottage's wires are 1–E, 2–C, 3–B, 4–A, 5–F and 6–D.
 import test_tabs { css, open_tab, wait }
-import ./player { climb, go_to, marks, open_house, press_ends, readout, solder }
+import ./player { climb, go_to, make_first_trip, marks, open_house, press_ends, readout, solder }
 
 with test_tabs
 
 test "the buzzer finds the cellar's bundles in the attic, and marks their sizes" {
   tab = open_house("cottage")
-  solder(tab, ["2 3", "4 5 6"])
-  climb(tab)
+  make_first_trip(tab)
   expect marks(tab, "cellar", 1) == "1 2 2 3 3 3" and marks(tab, "attic", 1) == "? ? ? ? ? ?"
 
   press_ends(tab, "D")
@@ -55,8 +54,7 @@ test "the mill's broken wire, 3–L, is missing from its bundle" {
 
 test "a sweep that's interrupted is still noted, and doesn't follow the player to another house" {
   tab = open_house("cottage")
-  solder(tab, ["2 3", "4 5 6"])
-  climb(tab)
+  make_first_trip(tab)
   press_ends(tab, "A B")
   go_to(tab, "Inn")
   expect tab.count(css(".clipped, .probed, .buzzing")) == 0

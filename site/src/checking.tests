@@ -1,16 +1,16 @@
 // What "Check my notes" says of the notebook.
 import test_tabs { css, open_tab, role }
 import ./player {
-  climb, description, figures, flagged, flip_check, go_to, manor_after_one_trip,
-  manor_after_two_trips, open_house, press_ends, readout, remark, solder,
+  climb, description, figures, flagged, flip_check, go_to, make_first_trip, make_second_trip,
+  manor_after_one_trip, manor_after_two_trips, open_house, press_ends, readout, remark, solder,
+  start_over, start_watching,
 }
 
 with test_tabs
 
 test "the check is off until it's asked for, and is free and unsaved" {
   tab = open_house("cottage")
-  solder(tab, ["2 3", "4 5 6"])
-  climb(tab)
+  make_first_trip(tab)
   press_ends(tab, "A B")
   saved = tab.stored(:local, "cellar-to-attic")
   keys = tab.stored_keys(:local)
@@ -30,16 +30,13 @@ test "the count keeps up with the cottage's notebook, and both ends of a settled
   tab = open_house("cottage")
   flip_check(tab)
   expect remark(tab, "remarks") == "Your notes settle 0 of 6 wires."
-  solder(tab, ["2 3", "4 5 6"])
-  climb(tab)
+  make_first_trip(tab)
   press_ends(tab, "B")
   expect remark(tab, "tally") == "Your notes settle 0 of 6 wires." and flagged(tab, "flag") == ""
   press_ends(tab, "A")
   expect remark(tab, "tally") == "Your notes settle 1 of 6 wires." and flagged(tab, "flag") == "E 1"
 
-  tab.click("Iron")
-  solder(tab, ["A B E", "C D"])
-  climb(tab)
+  make_second_trip(tab)
   press_ends(tab, "2")
   expect readout(tab).contains("That isn't noted")
   expect remark(tab, "tally") == "Your notes settle 1 of 6 wires."
@@ -102,8 +99,7 @@ test "it follows the house, a fresh start, and another tab's moves, but not that
   expect remark(tab, "remarks") == "Your notes settle 0 of 15 wires."
   go_to(tab, "Cottage")
   expect flagged(tab, "settled") == "E 1"
-  tab.click("Start over")
-  tab.click("Rewire")
+  start_over(tab)
   expect remark(tab, "remarks") == "Your notes settle 0 of 6 wires." and flagged(tab, "flag") == ""
 }
 
@@ -121,8 +117,7 @@ test "while the electrician works, it goes by her notebook as far as she has got
   tab = open_house("inn")
   is_on_already = each(true, false)
   if is_on_already { flip_check(tab) }
-  tab.click("Watch the electrician")
-  tab.click("Watch")
+  start_watching(tab)
   if not is_on_already { flip_check(tab) }
   expect remark(tab, "remarks") == "Her notes settle 0 of 15 wires."
   while tab.count(css(".trip-2")) == 0 { tab.click("Next move") }

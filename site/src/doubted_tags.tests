@@ -3,8 +3,8 @@ import json
 import random
 import test_tabs { BrowserTab, css }
 import ./player {
-  climb, description, figures, flip_check, manor_after_two_trips, open_house, open_save, press_ends,
-  readout, remark, solder, write_tags,
+  climb, description, figures, flip_check, make_first_trip, manor_after_two_trips, open_house,
+  open_save, press_ends, readout, remark, solder, write_tags,
 }
 import ./rules/deduction/findings { Findings }
 import ./rules/deduction/objections { objection }
@@ -50,8 +50,7 @@ test "a tag is ruled out by one trip, by all of them, or only along with another
 
 test "all the ruled-out tags are marked, the lowest is named, and they still blow a fuse" {
   tab = open_house("cottage")
-  solder(tab, ["2 3", "4 5 6"])
-  climb(tab)
+  make_first_trip(tab)
   press_ends(tab, "A B")
   tab.click("Tags")
   press_ends(tab, "6 B 1 E 2 C 3 D 4 A 5 F")

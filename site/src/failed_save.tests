@@ -2,7 +2,10 @@
 import json
 import random
 import test_tabs { BrowserTab, css, open_tab, role }
-import ./player { climb, figures, go_to, light_cottage, open_house, press_ends, solder }
+import ./player {
+  climb, figures, go_to, light_cottage, make_second_trip, open_house, press_ends, solder,
+  start_over, start_watching,
+}
 import ./rules/progress { Progress }
 
 with test_tabs
@@ -30,9 +33,7 @@ test "with storage full, a phone warns from the first solder to the verdict, unt
   climb(tab)
   press_ends(tab, "A B C D E F")
   expect_clear_warning(tab)
-  tab.click("Iron")
-  solder(tab, ["A B E", "C D"])
-  climb(tab)
+  make_second_trip(tab)
   tab.click("Snip all")
   press_ends(tab, "1 2 3 4 5 6")
   expect_clear_warning(tab)
@@ -84,13 +85,9 @@ fn take_step(tab: BrowserTab, step: Step) -> Bool {
     }
     :visit => go_to(tab, if tab.is_visible("The Inn") { "Cottage" } else { "Inn" })
     :stay => tab.click(css("[role=tab][aria-selected=true]"))
-    :start_over => {
-      tab.click("Start over")
-      tab.click("Rewire")
-    }
+    :start_over => start_over(tab)
     :watch => {
-      tab.click("Watch the electrician")
-      tab.click("Watch")
+      start_watching(tab)
       while_watching = is_warning(tab)
       tab.click("Done")
       expect while_watching == is_warning(tab)

@@ -1,7 +1,7 @@
 // Only an end that answered looks as if it buzzed. A page test can't ask what color an end came
 // out, so these read the classes from the page, and their looks from the style sheet.
 import test_tabs { BrowserTab, css, wait }
-import ./player { climb, open_house, press_ends, readout, solder }
+import ./player { climb, open_house, press_ends, readout, solder, start_watching }
 
 with test_tabs
 
@@ -45,8 +45,7 @@ test "wherever the clip is, just the other ends that it's connected to glow" {
 
 test "the electrician's clip doesn't glow either" {
   tab = open_house("cottage")
-  tab.click("Watch the electrician")
-  tab.click("Watch")
+  start_watching(tab)
   for _ in 0..4 { tab.click("Next move") }
   wait(1s)
   expect ends_in(tab, "buzz") == "D F" and ends_in(tab, "clip") == "A"

@@ -2,7 +2,7 @@
 import test_tabs { BrowserTab, css }
 import ./player {
   climb, flip_check, manor_after_one_trip, manor_after_two_trips, marks, open_house, open_save,
-  press_ends, solder,
+  press_ends, solder, start_watching,
 }
 import ./rules/ends { End, Floor, places }
 import ./rules/houses { House, wirings_per_house }
@@ -53,8 +53,7 @@ test "each pair's wires have a color of their own, which is their knot's" {
 
 test "the electrician's marks have ties too" {
   tab = open_house("inn")
-  tab.click("Watch the electrician")
-  tab.click("Watch")
+  start_watching(tab)
   while tab.count(css(".trip-2")) == 0 { tab.click("Next move") }
   expect tied(tab, :cellar).size == 7 and tied(tab, :attic).size == 7
 }

@@ -1,6 +1,8 @@
 // A player whose save can't be read is told so.
 import test_tabs { css, open_tab, wait }
-import ./player { climb, figures, go_to, knots, open_house, open_save, press_ends, solder }
+import ./player {
+  climb, figures, go_to, knots, open_house, open_save, press_ends, solder, start_over,
+}
 
 with test_tabs
 
@@ -49,10 +51,7 @@ test "a tab that never read the saved game says so, even if it only finds out as
   match step {
     "move" => climb(tab)
     "visit" => go_to(tab, "Mill")
-    "start over" => {
-      tab.click("Start over")
-      tab.click("Rewire")
-    }
+    "start over" => start_over(tab)
     else => {}
   }
 
@@ -72,11 +71,7 @@ test "the notice stays through all but a dismissal, a move or a change of house"
   tab = open_save(cut_off)
   tab.set_storage_full(each(false, true))
   press_ends(tab, "1 2")
-  if each(false, true) {
-    tab.click("Start over")
-    tab.click("Rewire")
-  }
-
+  if each(false, true) { start_over(tab) }
   tab.click("Buzzer")
   expect tab.is_visible(notice)
   match each("dismiss", "buzz", "Mill") {

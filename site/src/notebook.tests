@@ -1,5 +1,5 @@
 import test_tabs { css }
-import ./player { climb, marks, manor_after_two_trips, open_house, press_ends, solder }
+import ./player { climb, manor_after_two_trips, marks, open_house, press_ends, solder }
 
 with test_tabs
 

@@ -1,8 +1,8 @@
 // What the check says that a picked end could be.
 import test_tabs { BrowserTab, css }
 import ./player {
-  climb, description, flip_check, manor_after_one_trip, manor_after_two_trips, open_house,
-  press_ends, readout, remark, solder, tags,
+  climb, description, flip_check, make_first_trip, make_second_trip, manor_after_one_trip,
+  manor_after_two_trips, open_house, press_ends, readout, remark, solder, tags,
 }
 
 with test_tabs
@@ -19,8 +19,7 @@ test "in the cottage, each buzz narrows down what an end could be" {
   flip_check(tab)
   expect ask(tab, "4") == ["4 could be any end.", "A B C D E F"]
   tab.click("Iron")
-  solder(tab, ["2 3", "4 5 6"])
-  climb(tab)
+  make_first_trip(tab)
   press_ends(tab, "B")
   expect ask(tab, "2") == ["2 could be B or C.", "B C"]
   expect ask(tab, "1") == ["1 could be A, D, E or F.", "A D E F"]
@@ -28,9 +27,7 @@ test "in the cottage, each buzz narrows down what an end could be" {
   press_ends(tab, "A")
   expect ask(tab, "E") == ["E can only be 1.", "1"]
 
-  tab.click("Iron")
-  solder(tab, ["A B E", "C D"])
-  climb(tab)
+  make_second_trip(tab)
   tab.click("Snip all")
   press_ends(tab, "1")
   expect ask(tab, "5") == ["5 could be D or F.", "D F"] and tab.count(css(".buzzing")) == 0

@@ -1,10 +1,8 @@
 // Picked ends stay picked until they're used or let go.
 import test_tabs { BrowserTab, css }
-import ./player { knots, open_house, press_ends, readout, solder }
+import ./player { knots, open_house, picked, press_ends, readout, solder }
 
 with test_tabs
-
-fn picked(tab: BrowserTab) -> Text { tab.texts(css(".wire-end[aria-pressed=true]")).join(" ") }
 
 // This leaves out the knot that's waiting to be soldered.
 fn bundles(tab: BrowserTab) -> List<Text> {

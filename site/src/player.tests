@@ -38,6 +38,20 @@ pub fn climb(tab: BrowserTab) {
   wait(1s)
 }
 
+pub fn start_over(tab: BrowserTab) {
+  tab.click("Start over")
+  tab.click("Rewire")
+}
+
+// This is for a house that isn't lit, where the page asks first.
+pub fn start_watching(tab: BrowserTab) {
+  tab.click("Watch the electrician")
+  tab.click("Watch")
+}
+
+// Returns the ends that are picked, as in "2 3".
+pub fn picked(tab: BrowserTab) -> Text { tab.texts(css(".wire-end[aria-pressed=true]")).join(" ") }
+
 pub fn readout(tab: BrowserTab) -> Text { tab.texts(css(".readout")).join("|") }
 
 pub fn knots(tab: BrowserTab, floor: Str) -> List<Text> {
@@ -61,6 +75,28 @@ pub fn write_tags(tab: BrowserTab, letters: Str) {
 
 // These are the cottage's wires, with each cellar end before its attic end.
 pub const cottage_wires = "1 E 2 C 3 B 4 A 5 F 6 D"
+
+// These are the two trips that the coach asks for, on the cottage's first wiring. Each stops at the
+// end of the stairs, with the buzzer in hand.
+pub fn make_first_trip(tab: BrowserTab) {
+  solder(tab, ["2 3", "4 5 6"])
+  climb(tab)
+}
+
+pub fn make_second_trip(tab: BrowserTab) {
+  tab.click("Iron")
+  solder(tab, ["A B E", "C D"])
+  climb(tab)
+}
+
+// Makes both trips, with just the buzzes that it takes to settle every wire.
+pub fn settle_cottage(tab: BrowserTab) {
+  make_first_trip(tab)
+  press_ends(tab, "B A")
+  make_second_trip(tab)
+  tab.click("Snip all")
+  press_ends(tab, "1 2")
+}
 
 pub fn light_cottage(tab: BrowserTab) {
   tab.click("Tags")

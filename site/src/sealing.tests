@@ -1,8 +1,8 @@
 // The credit for being sure.
 import test_tabs { BrowserTab, css, wait }
 import ./player {
-  climb, figures, flip_check, light_cottage, manor_after_two_trips, open_house, open_save,
-  press_ends, remark, solder, write_tags,
+  climb, figures, flip_check, light_cottage, make_first_trip, manor_after_two_trips, open_house,
+  open_save, press_ends, remark, settle_cottage, solder, start_watching, write_tags,
 }
 import ./rules/ends { End }
 import ./rules/houses { House, Seed }
@@ -23,18 +23,6 @@ fn verdict(tab: BrowserTab) -> (Text, Int, Bool) {
     tab.count(css(".award .lit")),
     tab.is_visible("That earns this house its seal."),
   )
-}
-
-// These are the two trips that the coach asks for, on the cottage's first wiring.
-fn settle_cottage(tab: BrowserTab) {
-  solder(tab, ["2 3", "4 5 6"])
-  climb(tab)
-  press_ends(tab, "B A")
-  tab.click("Iron")
-  solder(tab, ["A B E", "C D"])
-  climb(tab)
-  tab.click("Snip all")
-  press_ends(tab, "1 2")
 }
 
 test "settling every wire within the target earns a seal, with the check on or off" {
@@ -104,8 +92,7 @@ test "a lucky guess earns no seal, doesn't stand in the way of one, and doesn't 
     and sealed(tab) == ""
 
   tab.click("Play again")
-  solder(tab, ["2 3", "4 5 6"])
-  climb(tab)
+  make_first_trip(tab)
   press_ends(tab, "A B C D E F")
   tab.click("Iron")
   advice = tab.texts(css(".coach"))[0].cut_text(": solder ").1 else panic("it says what to solder")
@@ -150,8 +137,7 @@ test "watching the electrician earns no seal" {
   set_time_limit(120s)
   tab = open_house("inn")
   flip_check(tab)
-  tab.click("Watch the electrician")
-  tab.click("Watch")
+  start_watching(tab)
   wait(2m)
   expect tab.count(css(".room.lit")) == 15
     and remark(tab, "tally") == "Her notes settle 15 of 15 wires."

@@ -1,6 +1,6 @@
 // The toolbox holds all of its buttons and words, in a window as narrow as 305 px.
 import test_tabs { BrowserTab, css }
-import ./player { go_to, light_cottage, open_house, press_ends, solder }
+import ./player { go_to, light_cottage, open_house, press_ends, solder, start_watching }
 
 with test_tabs
 
@@ -47,8 +47,7 @@ test "whatever the toolbox holds is whole and inside it, from 305 px up" {
       press_ends(tab, "1 G 1")
     }
     "playback" => {
-      tab.click("Watch the electrician")
-      tab.click("Watch")
+      start_watching(tab)
       tab.click("Pause")
     }
     "verdict" => {

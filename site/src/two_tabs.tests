@@ -2,7 +2,7 @@
 import json
 import test_tabs { BrowserTab, css, open_blank_tab, open_tab, wait }
 import ./player {
-  climb, figures, go_to, knots, light_cottage, open_house, press_ends, readout, solder,
+  climb, figures, go_to, knots, light_cottage, open_house, press_ends, readout, solder, start_over,
 }
 import ./rules/ends { End }
 import ./rules/houses { House }
@@ -73,8 +73,7 @@ test "a question about one job can't wipe the next in the same house" {
   tab = open_house("cottage")
   tab.click(question)
   other = open_tab("/")
-  other.click("Start over")
-  other.click("Rewire")
+  start_over(other)
   climb(other)
 
   tab.click(answer)

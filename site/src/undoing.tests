@@ -1,8 +1,9 @@
 // Taking back a slip.
 import test_tabs { BrowserTab, css, open_tab, wait }
 import ./player {
-  climb, figures, flip_check, go_to, knots, light_cottage, marks, open_house, open_save, press_ends,
-  readout, remark, solder, tags, write_tags,
+  climb, figures, flip_check, go_to, knots, light_cottage, make_first_trip, make_second_trip, marks,
+  open_house, open_save, picked, press_ends, readout, remark, solder, start_over, start_watching,
+  tags, write_tags,
 }
 
 with test_tabs
@@ -12,8 +13,6 @@ fn undo(tab: BrowserTab) -> Text {
   tab.click("Undo")
   tab.texts(css(".toolbox [role=status]")).join("|")
 }
-
-fn picked(tab: BrowserTab) -> Text { tab.texts(css(".wire-end[aria-pressed=true]")).join(" ") }
 
 fn tool(tab: BrowserTab) -> Text { tab.texts(css(".toolbox [aria-pressed=true]")).join(" ") }
 
@@ -66,8 +65,7 @@ test "there's no Undo while the electrician works" {
   tab = open_house("manor")
   solder(tab, ["1 2"])
   expect tab.is_visible("Undo")
-  tab.click("Watch the electrician")
-  tab.click("Watch")
+  start_watching(tab)
   wait(2s)
   tab.click("Pause")
   expect readout(tab).starts_with("She solders") and not tab.is_visible("Undo")
@@ -160,8 +158,7 @@ test "the word on an undo stays until the player does something else" {
 test "the check follows an undo, which forfeits neither bulbs nor the seal" {
   tab = open_house("cottage")
   flip_check(tab)
-  solder(tab, ["2 3", "4 5 6"])
-  climb(tab)
+  make_first_trip(tab)
   press_ends(tab, "A B")
   tab.click("Tags")
   press_ends(tab, "1 B")
@@ -172,10 +169,9 @@ test "the check follows an undo, which forfeits neither bulbs nor the seal" {
   solder(tab, ["A F"])
   expect undo(tab) == "Undid soldering A and F." and knots(tab, "attic").is_empty()
   expect knots(tab, "cellar") == ["Snip 2 and 3", "Snip 4, 5 and 6"]
-  expect remark(tab, "tally") == "Your notes settle 1 of 6 wires."
+  expect remark(tab, "tally") == "Your notes settle 1 of 6 wires." and tool(tab) == "Iron"
 
-  solder(tab, ["A B E", "C D"])
-  climb(tab)
+  make_second_trip(tab)
   tab.click("Snip all")
   press_ends(tab, "1 2")
   write_tags(tab, "E C B A F D")
@@ -224,8 +220,7 @@ test "each house has its own moves to undo, from an old save and after a reload"
   expect undo(tab) == "Undid soldering 4 and 5."
   tab.reload()
   expect knots(tab, "cellar") == ["Snip 1, 2 and 3"] and not tab.is_disabled("Undo")
-  tab.click("Start over")
-  tab.click("Rewire")
+  start_over(tab)
   expect tab.is_disabled("Undo")
 }
 

@@ -1,12 +1,14 @@
 import test_tabs { css, open_tab, wait }
-import ./player { climb, figures, go_to, knots, light_cottage, open_house, readout, tags }
+import ./player {
+  climb, figures, go_to, knots, light_cottage, open_house, readout, start_over, start_watching,
+  tags,
+}
 
 with test_tabs
 
 test "the electrician lights the player's own wiring, in the target number of climbs" {
   tab = open_house("mill")
-  tab.click("Watch the electrician")
-  tab.click("Watch")
+  start_watching(tab)
   expect tab.is_disabled("End 1")
   wait(2m)
   expect readout(tab) == "She switches on, and the house is lit in 4 climbs."
@@ -38,8 +40,7 @@ test "the plan can be stepped through, and stepping pauses it" {
 test "the playback names each wire only once every end has its marks" {
   set_time_limit(120s)
   tab = open_house("mill")
-  tab.click("Watch the electrician")
-  tab.click("Watch")
+  start_watching(tab)
   while not readout(tab).starts_with("By her notes") { tab.click("Next move") }
   expect tab.count(css(".mark")) == 4 * 30 and tab.count(css(".mark.unknown")) == 0
   for _ in 0..2 { tab.click("Next move") }
@@ -48,8 +49,7 @@ test "the playback names each wire only once every end has its marks" {
 
 test "reloading after a look at the answer doesn't bring that wiring back" {
   tab = open_house("cottage")
-  tab.click("Watch the electrician")
-  tab.click("Watch")
+  start_watching(tab)
   tab.reload()
   light_cottage(tab)
   expect readout(tab).starts_with("Bang!")
@@ -57,8 +57,7 @@ test "reloading after a look at the answer doesn't bring that wiring back" {
 
 test "going to another house ends the showing" {
   tab = open_house("townhouse")
-  tab.click("Watch the electrician")
-  tab.click("Watch")
+  start_watching(tab)
   wait(11s)
   go_to(tab, "Cottage")
   wait(10s)
@@ -71,8 +70,7 @@ test "starting over asks first" {
   tab.click(each("Start over", "Watch the electrician"))
   tab.click("Cancel")
   expect figures(tab)[0] == "1"
-  tab.click("Start over")
-  tab.click("Rewire")
+  start_over(tab)
   expect figures(tab)[0] == "0" and tab.is_visible("Climb up")
 }
 
