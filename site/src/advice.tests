@@ -9,7 +9,7 @@ with test_tabs
 fn advice(tab: BrowserTab) -> Text { tab.texts(css(".advice p")).join("|") }
 
 test "doing as the coach says lights the cottage in two climbs" {
-  tab = open_house("cottage")
+  tab = open_house(:cottage)
   expect advice(tab).contains("Solder 2 and 3 together, and then 4, 5 and 6.")
   solder(tab, ["2 3", "4 5 6"])
   expect advice(tab).ends_with("Climb up.")
@@ -33,7 +33,7 @@ test "doing as the coach says lights the cottage in two climbs" {
 }
 
 test "the coach doesn't say to tag if the first trip was never buzzed" {
-  tab = open_house("cottage")
+  tab = open_house(:cottage)
   make_first_trip(tab)
   make_second_trip(tab)
   tab.click("Snip all")
@@ -42,7 +42,7 @@ test "the coach doesn't say to tag if the first trip was never buzzed" {
 }
 
 test "hints come one at a time, and asking in one house doesn't spoil the next" {
-  tab = open_house("townhouse")
+  tab = open_house(:townhouse)
   expect advice(tab) == ""
   tab.click("Give me a hint")
   expect advice(tab) == "1 + 2 + 3 + 4 + 5 = 15."
@@ -53,7 +53,7 @@ test "hints come one at a time, and asking in one house doesn't spoil the next" 
 }
 
 test "the coach has a stray joint snipped, since soldering over it would merge the bundles" {
-  tab = open_house("cottage")
+  tab = open_house(:cottage)
   make_first_trip(tab)
   press_ends(tab, "A B E")
   tab.click("Iron")
@@ -72,7 +72,7 @@ const all_numbers = "1 2 3 4 5 6"
 fn left_off(tab: BrowserTab) -> List<Text> { tab.texts(css(".left-off")) }
 
 test "the coach sends the player to the notebook when the marks that matter are left off" {
-  tab = open_house("cottage")
+  tab = open_house(:cottage)
   make_first_trip(tab)
   press_ends(tab, all_letters)
   climb(tab)
@@ -89,7 +89,7 @@ test "the coach sends the player to the notebook when the marks that matter are 
 }
 
 test "the coach keeps to the marks on the house when they're enough, though a trip is left off" {
-  tab = open_house("cottage")
+  tab = open_house(:cottage)
   for _ in 0..4 { climb(tab) }
   tab.click("Iron")
   make_first_trip(tab)
@@ -103,7 +103,7 @@ test "the coach keeps to the marks on the house when they're enough, though a tr
 }
 
 test "both floors name the trips whose marks are left off, until the house is started over" {
-  tab = open_house("manor")
+  tab = open_house(:manor)
   for _ in 0..5 { climb(tab) }
   expect left_off(tab).is_empty()
   for trips in ["Trip 1 is", "Trips 1 and 2 are", "Trips 1 to 3 are"] {

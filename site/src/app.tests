@@ -1,8 +1,9 @@
 import test_tabs { css, open_tab }
 import ./player {
-  figures, go_to, knots, manor_after_two_trips, open_house, press_ends, readout, solder,
-  start_watching,
+  figures, go_to, knots, manor_after_two_trips, open_house, open_saved_text, press_ends, readout,
+  solder, start_watching,
 }
+import ./rules/houses { House }
 
 with test_tabs
 
@@ -13,7 +14,7 @@ test "a first visit starts in the dark cottage" {
 }
 
 test "each house shows its own target, and the chosen one is remembered" {
-  tab = open_house("cottage")
+  tab = open_house(:cottage)
   for (title, target) in [
     ("Townhouse", 2), ("Bakery", 3), ("Inn", 2), ("School", 3), ("Mill", 4), ("Manor", 2),
   ] {
@@ -26,11 +27,11 @@ test "each house shows its own target, and the chosen one is remembered" {
 }
 
 test "a save that can't be read starts a new game" {
-  expect open_house("lighthouse").is_visible("The Cottage")
+  expect open_saved_text(`{"first_seed":0,"house":"lighthouse"}`).is_visible("The Cottage")
 }
 
 test "the keys solder, climb and change tools, but don't climb away from picked ends" {
-  tab = open_house("cottage")
+  tab = open_house(:cottage)
   tab.press_in("End 2", "enter")
   tab.press_in("End 3", "enter")
   tab.press("c")
@@ -47,7 +48,7 @@ test "the keys solder, climb and change tools, but don't climb away from picked 
 }
 
 test "the keys do nothing behind the help, or while the electrician works" {
-  tab = open_house("cottage")
+  tab = open_house(:cottage)
   tab.click("How to play")
   tab.press("c")
   tab.click("Back to work")
@@ -61,12 +62,12 @@ test "the keys do nothing behind the help, or while the electrician works" {
 
 test "pressing things at random breaks nothing" {
   set_time_limit(120s)
-  open_house(each("cottage", "inn", "school")).run_random_steps(120)
+  open_house(each(House.cottage, House.inn, House.school)).run_random_steps(120)
 }
 
 test "a phone shows every house and every end, with the tools below them" {
   set_time_limit(120s)
-  tab = open_house(each("cottage", "school"))
+  tab = open_house(each(House.cottage, House.school))
   tab.resize(390, 780)
   expect not tab.overflows_horizontally(css("html"))
     and not tab.overflows_horizontally(css(".street"))
@@ -110,7 +111,7 @@ test "on a phone, each end has 24 px to press, in line with its marks and its ta
 
 test "in a small window, the end that has the focus isn't hidden behind the tools" {
   set_time_limit(120s)
-  tab = open_house("mill")
+  tab = open_house(:mill)
   tab.resize(360, 600)
   tab.press_in("Iron", "shift+tab")
   tab.press("shift+tab")
@@ -121,7 +122,7 @@ test "in a small window, the end that has the focus isn't hidden behind the tool
 test "each control in the house is in sight when Tab reaches it, in a window of any shape" {
   set_time_limit(120s)
   (width, height) = each((360, 600), (640, 400), (900, 740), (1280, 600))
-  tab = open_house("cottage")
+  tab = open_house(:cottage)
   solder(tab, ["1 6"])
   tab.click("Tags")
   tab.resize(width, height)

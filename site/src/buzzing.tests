@@ -5,7 +5,7 @@ import ./player { climb, go_to, make_first_trip, marks, open_house, press_ends, 
 with test_tabs
 
 test "the buzzer finds the cellar's bundles in the attic, and marks their sizes" {
-  tab = open_house("cottage")
+  tab = open_house(:cottage)
   make_first_trip(tab)
   expect marks(tab, "cellar", 1) == "1 2 2 3 3 3" and marks(tab, "attic", 1) == "? ? ? ? ? ?"
 
@@ -25,7 +25,7 @@ test "the buzzer finds the cellar's bundles in the attic, and marks their sizes"
 }
 
 test "the buzzer sounds through both floors' joints, and that's only noted once they're snipped" {
-  tab = open_house("cottage")
+  tab = open_house(:cottage)
   solder(tab, ["2 3"])
   climb(tab)
   tab.click("Iron")
@@ -43,7 +43,7 @@ test "the buzzer sounds through both floors' joints, and that's only noted once 
 }
 
 test "the mill's broken wire, 3–L, is missing from its bundle" {
-  tab = open_house("mill")
+  tab = open_house(:mill)
   solder(tab, ["1 2 3 4"])
   climb(tab)
   press_ends(tab, "I")
@@ -53,7 +53,7 @@ test "the mill's broken wire, 3–L, is missing from its bundle" {
 }
 
 test "a sweep that's interrupted is still noted, and doesn't follow the player to another house" {
-  tab = open_house("cottage")
+  tab = open_house(:cottage)
   make_first_trip(tab)
   press_ends(tab, "A B")
   go_to(tab, "Inn")
@@ -63,7 +63,7 @@ test "a sweep that's interrupted is still noted, and doesn't follow the player t
 }
 
 test "the buzzing stops when another tab snips the joint" {
-  tab = open_house("cottage")
+  tab = open_house(:cottage)
   solder(tab, ["2 3"])
   tab.click("Buzzer")
   press_ends(tab, "2")
@@ -74,7 +74,7 @@ test "the buzzing stops when another tab snips the joint" {
 }
 
 test "pointing at an end picks out its own bundle from others of the same size" {
-  tab = open_house("inn")
+  tab = open_house(:inn)
   solder(tab, ["1 3", "2 4"])
   climb(tab)
   tab.hover(css(".cellar .mark:nth-child(4)"))
@@ -84,7 +84,7 @@ test "pointing at an end picks out its own bundle from others of the same size" 
 
 test "the sound can be turned on, which is remembered, and the buzzer works with it" {
   set_time_limit(120s)
-  tab = open_house("cottage")
+  tab = open_house(:cottage)
   tab.click("Turn sound on")
   tab.reload()
   solder(tab, ["2 3"])
@@ -95,7 +95,7 @@ test "the sound can be turned on, which is remembered, and the buzzer works with
 }
 
 test "a player who tries the buzzer on their opening bundles isn't told to snip them" {
-  tab = open_house("cottage")
+  tab = open_house(:cottage)
   solder(tab, ["2 3", "4 5 6"])
   tab.click("Buzzer")
   press_ends(tab, "2")
@@ -103,7 +103,7 @@ test "a player who tries the buzzer on their opening bundles isn't told to snip 
 }
 
 test "the buzzer says to snip just when that would get an end noted" {
-  tab = open_house("cottage")
+  tab = open_house(:cottage)
   for _ in 0..each(0..=2) { climb(tab) }
   (bundle, clips) = if tab.is_enabled("End 1") { ("1 2", ["1", "3"]) } else { ("A B", ["A", "C"]) }
   clip = each(clips)

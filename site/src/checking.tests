@@ -2,17 +2,17 @@
 import test_tabs { css, open_tab, role }
 import ./player {
   climb, description, figures, flagged, flip_check, go_to, make_first_trip, make_second_trip,
-  manor_after_one_trip, manor_after_two_trips, open_house, press_ends, readout, remark, solder,
-  start_over, start_watching,
+  manor_after_one_trip, manor_after_two_trips, open_house, press_ends, readout, remark, saved_text,
+  solder, start_over, start_watching,
 }
 
 with test_tabs
 
 test "the check is off until it's asked for, and is free and unsaved" {
-  tab = open_house("cottage")
+  tab = open_house(:cottage)
   make_first_trip(tab)
   press_ends(tab, "A B")
-  saved = tab.stored(:local, "cellar-to-attic")
+  saved = saved_text(tab)
   keys = tab.stored_keys(:local)
   expect not tab.is_checked(role(:switch, "Check my notes"))
   expect remark(tab, "remarks") == "" and tab.count(css(".flag")) == 0
@@ -20,14 +20,14 @@ test "the check is off until it's asked for, and is free and unsaved" {
   flip_check(tab)
   expect remark(tab, "tally") == "Your notes settle 1 of 6 wires."
     and figures(tab) == ["1", "2", "0/6"]
-  expect tab.stored(:local, "cellar-to-attic") == saved and tab.stored_keys(:local) == keys
+  expect saved_text(tab) == saved and tab.stored_keys(:local) == keys
   if each(true, false) { tab.reload() } else { flip_check(tab) }
   expect not tab.is_checked("Check my notes")
   expect remark(tab, "remarks") == "" and tab.count(css(".flag")) == 0
 }
 
 test "the count keeps up with the cottage's notebook, and both ends of a settled wire are marked" {
-  tab = open_house("cottage")
+  tab = open_house(:cottage)
   flip_check(tab)
   expect remark(tab, "remarks") == "Your notes settle 0 of 6 wires."
   make_first_trip(tab)
@@ -51,7 +51,7 @@ test "the count keeps up with the cottage's notebook, and both ends of a settled
 }
 
 test "one buzz in the mill narrows down the broken wire" {
-  tab = open_house("mill")
+  tab = open_house(:mill)
   flip_check(tab)
   expect remark(tab, "suspects")
     == "The broken wire could be any end in the cellar, and could be any end in the attic."
@@ -87,7 +87,7 @@ test "its second trip settles that wire, which a screen reader is told too" {
 }
 
 test "it follows the house, a fresh start, and another tab's moves, but not that tab's switch" {
-  tab = open_house("cottage")
+  tab = open_house(:cottage)
   flip_check(tab)
   other = open_tab("/")
   solder(other, ["2 3 4 5 6"])
@@ -104,7 +104,7 @@ test "it follows the house, a fresh start, and another tab's moves, but not that
 }
 
 test "the switch keeps the picked ends, and the keys work while it has the focus" {
-  tab = open_house("cottage")
+  tab = open_house(:cottage)
   press_ends(tab, "2 3")
   flip_check(tab)
   expect tab.is_focused("Check my notes")
@@ -114,7 +114,7 @@ test "the switch keeps the picked ends, and the keys work while it has the focus
 
 test "while the electrician works, it goes by her notebook as far as she has got" {
   set_time_limit(120s)
-  tab = open_house("inn")
+  tab = open_house(:inn)
   is_on_already = each(true, false)
   if is_on_already { flip_check(tab) }
   start_watching(tab)
@@ -131,7 +131,7 @@ test "while the electrician works, it goes by her notebook as far as she has got
 }
 
 test "the help explains the check and the seal" {
-  tab = open_house("cottage")
+  tab = open_house(:cottage)
   tab.click("How to play")
   expect tab.has_text(css(".help"), "Check my notes is a free switch")
   expect tab.has_text(css(".help"), "the house earns a seal, which is yours to keep.")

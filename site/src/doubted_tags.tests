@@ -1,10 +1,9 @@
 // What the check has against the tags.
-import json
 import random
 import test_tabs { BrowserTab, css }
 import ./player {
   climb, description, figures, flip_check, make_first_trip, manor_after_two_trips, open_house,
-  open_save, press_ends, readout, remark, solder, write_tags,
+  open_job, press_ends, readout, remark, solder, write_tags,
 }
 import ./rules/deduction/findings { Findings }
 import ./rules/deduction/objections { objection }
@@ -49,7 +48,7 @@ test "a tag is ruled out by one trip, by all of them, or only along with another
 }
 
 test "all the ruled-out tags are marked, the lowest is named, and they still blow a fuse" {
-  tab = open_house("cottage")
+  tab = open_house(:cottage)
   make_first_trip(tab)
   press_ends(tab, "A B")
   tab.click("Tags")
@@ -83,8 +82,7 @@ test "after thirty trips with a buzz on each, the page says what native code doe
     moves.extend([:climb, :snip(places(15)), :buzz(rng.below(15))])
   }
 
-  attempt = "[\"manor\",\{\"seed\":0,\"moves\":{json.encode(moves)}}]"
-  tab = open_save("\{\"first_seed\":0,\"house\":\"manor\",\"attempts\":[{attempt}]}")
+  tab = open_job(:manor, 0, moves)
   var job = House.manor.job(0).after(moves)
   found = Findings(job.notes())
   flip_check(tab)

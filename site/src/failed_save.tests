@@ -3,8 +3,8 @@ import json
 import random
 import test_tabs { BrowserTab, css, open_tab, role }
 import ./player {
-  climb, figures, go_to, light_cottage, make_second_trip, open_house, press_ends, solder,
-  start_over, start_watching,
+  climb, figures, go_to, light_cottage, make_second_trip, open_house, press_ends, saved_text,
+  solder, start_over, start_watching,
 }
 import ./rules/progress { Progress }
 
@@ -24,7 +24,7 @@ fn expect_clear_warning(tab: BrowserTab) {
 
 test "with storage full, a phone warns from the first solder to the verdict, until a save works" {
   set_time_limit(120s)
-  tab = open_house("cottage")
+  tab = open_house(:cottage)
   tab.resize(390, 800)
   tab.set_storage_full(true)
   solder(tab, ["2 3"])
@@ -55,8 +55,7 @@ test "with storage full, a phone warns from the first solder to the verdict, unt
 
 // Whether a reload would bring back the house, the job and the bulbs that the page shows.
 fn is_stored(tab: BrowserTab) -> Bool {
-  stored =
-    json.try_decode<Progress>(tab.stored(:local, "cellar-to-attic") else "") else return false
+  stored = json.try_decode<Progress>(saved_text(tab) else "") else return false
   job = stored.job()
   tab.is_visible("The {stored.house.title}")
     and [figures(tab)[0], figures(tab)[2]]
@@ -105,7 +104,7 @@ fn take_step(tab: BrowserTab, step: Step) -> Bool {
 test "whatever is done as storage fills and empties, the page warns just while saving fails" {
   set_time_limit(120s)
   var rng = random.new(each(0..4))
-  tab = open_house("cottage")
+  tab = open_house(:cottage)
   var steps = Step.all[..] + Step.all, has_failed = false
   rng.shuffle(edit steps)
   for step in steps {
@@ -119,7 +118,7 @@ test "whatever is done as storage fills and empties, the page warns just while s
 }
 
 test "a tab that can't save over another's newer game goes on warning, and the other doesn't" {
-  tab = open_house("cottage")
+  tab = open_house(:cottage)
   other = open_tab("/")
   tab.set_storage_full(true)
   solder(tab, ["2 3"])
@@ -140,7 +139,7 @@ test "a first visit warns too, when nothing was ever saved" {
 }
 
 test "a refused move saves nothing, so the warning stays though there's room again" {
-  tab = open_house("inn")
+  tab = open_house(:inn)
   tab.set_storage_full(true)
   solder(tab, ["1 2"])
   tab.set_storage_full(false)
@@ -150,7 +149,7 @@ test "a refused move saves nothing, so the warning stays though there's room aga
 
 test "the toolbox hides no more of the house with the warning than without it" {
   set_time_limit(120s)
-  tab = open_house("manor")
+  tab = open_house(:manor)
   tab.resize(each(305, 390), 600)
   before = tab.bounding_box(css(".toolbox"))
   tab.set_storage_full(true)

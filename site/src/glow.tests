@@ -15,7 +15,7 @@ fn ends_in(tab: BrowserTab, color: Str) -> Text {
 }
 
 test "the clipped end doesn't glow, whether or not anything answers" {
-  tab = open_house("cottage")
+  tab = open_house(:cottage)
   solder(tab, ["2 3"])
   climb(tab)
   press_ends(tab, "E")
@@ -29,7 +29,7 @@ test "the clipped end doesn't glow, whether or not anything answers" {
 
 // In the mill, 1, 2 and 4 are I, J and N. The wire from 3 to L is broken.
 test "wherever the clip is, just the other ends that it's connected to glow" {
-  tab = open_house("mill")
+  tab = open_house(:mill)
   solder(tab, ["1 2 3 4"])
   climb(tab)
   connected = ["I", "J", "N"]
@@ -44,7 +44,7 @@ test "wherever the clip is, just the other ends that it's connected to glow" {
 }
 
 test "the electrician's clip doesn't glow either" {
-  tab = open_house("cottage")
+  tab = open_house(:cottage)
   start_watching(tab)
   for _ in 0..4 { tab.click("Next move") }
   wait(1s)

@@ -1,8 +1,8 @@
 // Groups of one size can be told apart, but not matched between the floors.
 import test_tabs { BrowserTab, css }
 import ./player {
-  climb, flip_check, manor_after_one_trip, manor_after_two_trips, marks, open_house, open_save,
-  press_ends, solder, start_watching,
+  Save, climb, flip_check, manor_after_one_trip, manor_after_two_trips, marks, open_house,
+  open_save, press_ends, solder, start_watching,
 }
 import ./rules/ends { End, Floor, places }
 import ./rules/houses { House, wirings_per_house }
@@ -52,7 +52,7 @@ test "each pair's wires have a color of their own, which is their knot's" {
 }
 
 test "the electrician's marks have ties too" {
-  tab = open_house("inn")
+  tab = open_house(:inn)
   start_watching(tab)
   while tab.count(css(".trip-2")) == 0 { tab.click("Next move") }
   expect tied(tab, :cellar).size == 7 and tied(tab, :attic).size == 7
@@ -83,7 +83,7 @@ test "wirings that sound alike look alike, though their pairs match up different
     wires = House.cottage.wiring(seed).attic_places
     pair = min(wires[0], wires[1])
     if pages.has(pair) or House.cottage.job(seed).after(moves).trips != notes { continue }
-    tab = open_save("\{\"first_seed\":{seed}}")
+    tab = open_save(Save { first_seed: seed })
     solder(tab, ["1 2", "3 4", "5 6"])
     climb(tab)
     press_ends(tab, "A B C D E F")

@@ -1,7 +1,8 @@
 // A player whose save can't be read is told so.
 import test_tabs { css, open_tab, wait }
 import ./player {
-  climb, figures, go_to, knots, open_house, open_save, press_ends, solder, start_over,
+  climb, figures, go_to, knots, open_house, open_saved_text, press_ends, save_key, saved_text,
+  solder, start_over,
 }
 
 with test_tabs
@@ -10,11 +11,11 @@ const notice = "Your saved game couldn't be read, so a new one has begun."
 const cut_off = `{"first_seed":0,"house":"inn","bests":[["cottage",{"climbs":2,"tar`
 
 test "a save that was cut off is left alone, with a notice, until the first move" {
-  tab = open_save(cut_off)
+  tab = open_saved_text(cut_off)
   expect tab.is_visible("The Cottage") and figures(tab) == ["0", "2", "0/6"]
   expect tab.is_visible(notice)
   wait(1m)
-  expect tab.is_visible(notice) and tab.stored(:local, "cellar-to-attic") == cut_off
+  expect tab.is_visible(notice) and saved_text(tab) == cut_off
   tab.reload()
   expect tab.is_visible(notice)
 
@@ -37,17 +38,17 @@ test "however a save is damaged, the player either has their game or is told" {
   }
 
   saved = each(saves)
-  tab = open_save(saved)
+  tab = open_saved_text(saved)
   has_game = tab.is_visible("The Inn") and figures(tab)[0] == "1"
   expect has_game == (saved == whole) and tab.is_visible(notice) == not has_game
-  expect tab.stored(:local, "cellar-to-attic") == saved
+  expect saved_text(tab) == saved
 }
 
 test "a tab that never read the saved game says so, even if it only finds out as it saves" {
   tab = open_tab("/")
   tab.click("Turn sound off")
   step = each("hear", "move", "visit", "start over")
-  tab.store(:local, "cellar-to-attic", cut_off, is_heard: step == "hear")
+  tab.store(:local, save_key, cut_off, is_heard: step == "hear")
   match step {
     "move" => climb(tab)
     "visit" => go_to(tab, "Mill")
@@ -59,16 +60,16 @@ test "a tab that never read the saved game says so, even if it only finds out as
 }
 
 test "a tab that still has the game plays on with it, and doesn't say that a new one has begun" {
-  tab = open_house("inn")
+  tab = open_house(:inn)
   climb(tab)
-  tab.store(:local, "cellar-to-attic", cut_off, is_heard: each(true, false))
+  tab.store(:local, save_key, cut_off, is_heard: each(true, false))
   expect not tab.is_visible(notice)
   climb(tab)
   expect figures(tab) == ["2", "2", "0/15"] and not tab.is_visible(notice)
 }
 
 test "the notice stays through all but a dismissal, a move or a change of house" {
-  tab = open_save(cut_off)
+  tab = open_saved_text(cut_off)
   tab.set_storage_full(each(false, true))
   press_ends(tab, "1 2")
   if each(false, true) { start_over(tab) }
@@ -84,7 +85,7 @@ test "the notice stays through all but a dismissal, a move or a change of house"
 }
 
 test "a move in one tab doesn't take the notice from another, where it may not have been read" {
-  tab = open_save(cut_off)
+  tab = open_saved_text(cut_off)
   other = open_tab("/")
   solder(other, ["2 3"])
   expect knots(tab, "cellar") == ["Snip 2 and 3"]
@@ -92,14 +93,14 @@ test "a move in one tab doesn't take the notice from another, where it may not h
 }
 
 test "dismissing the notice leaves the stored text alone" {
-  tab = open_save(cut_off)
+  tab = open_saved_text(cut_off)
   tab.click("Dismiss the notice")
-  expect tab.stored(:local, "cellar-to-attic") == cut_off
+  expect saved_text(tab) == cut_off
 }
 
 test "the notice stays in sight in a small window, however far it's scrolled" {
   set_time_limit(120s)
-  tab = open_save(cut_off)
+  tab = open_saved_text(cut_off)
   tab.resize(390, 600)
   expect not tab.bounding_box(css(".loss")).overlaps(tab.bounding_box(css(".street")))
   tab.focus("Start over")

@@ -5,7 +5,7 @@ with test_tabs
 
 // The inn's first wires are 1–N, 2–O, 3–B, 4–I and 5–C.
 test "the notebook keeps bundles of one size apart, and shows the tags on their ends" {
-  tab = open_house("inn")
+  tab = open_house(:inn)
   solder(tab, ["2 3", "4 5", "6 7", "8 9", "10 11", "12 13", "14 15"])
   expect tab.count(css(".notebook li")) == 0
   climb(tab)
@@ -19,7 +19,7 @@ test "the notebook keeps bundles of one size apart, and shows the tags on their 
 }
 
 test "after many trips, the oldest marks are only in the notebook" {
-  tab = open_house("cottage")
+  tab = open_house(:cottage)
   for _ in 0..6 { climb(tab) }
   expect marks(tab, "cellar", 1) == "" and marks(tab, "attic", 2) == "1 1 1 1 1 1"
   expect tab.count(css(".notebook .entry")) == 6

@@ -1,8 +1,7 @@
 // Obeying the coach lights the cottage, for a player who knows only what the page shows.
-import json
 import random
 import test_tabs { BrowserTab, css }
-import ./player { open_save, press_ends }
+import ./player { open_job, press_ends }
 import ./rules/ends { places }
 import ./rules/houses { wirings_per_house }
 import ./words/coach { wandering_moves }
@@ -44,8 +43,7 @@ test "however many trips a player has made, the coach sends them to enough to ta
   visits = each(0..12)
   var rng = random.new(visits)
   seed = rng.below(wirings_per_house)
-  attempt = "\{\"seed\":{seed},\"moves\":{json.encode(wandering_moves(edit rng, seed, visits))}}"
-  tab = open_save("\{\"first_seed\":0,\"attempts\":[[\"cottage\",{attempt}]]}")
+  tab = open_job(:cottage, seed, wandering_moves(edit rng, seed, visits))
 
   // Each trip's marks are on the house, unless it's said to be in the notebook.
   trips = tab.count(css(".entry"))

@@ -15,7 +15,7 @@ fn ask(tab: BrowserTab, end: Str) -> List<Text> {
 }
 
 test "in the cottage, each buzz narrows down what an end could be" {
-  tab = open_house("cottage")
+  tab = open_house(:cottage)
   flip_check(tab)
   expect ask(tab, "4") == ["4 could be any end.", "A B C D E F"]
   tab.click("Iron")
@@ -35,7 +35,7 @@ test "in the cottage, each buzz narrows down what an end could be" {
 }
 
 test "in the mill, an end in the bundle could be any end, since it may be the broken one" {
-  tab = open_house("mill")
+  tab = open_house(:mill)
   flip_check(tab)
   solder(tab, ["1 2 3 4 5 6 7 8"])
   climb(tab)
@@ -54,7 +54,7 @@ test "in the manor, 1 could be six ends after one trip, and two after the next" 
 }
 
 test "tagging goes on as usual, and tags are no evidence" {
-  tab = open_house("cottage")
+  tab = open_house(:cottage)
   flip_check(tab)
   _ = ask(tab, "1")
   expect readout(tab) == "Which end in the attic is the same wire as 1?"
@@ -64,7 +64,7 @@ test "tagging goes on as usual, and tags are no evidence" {
 }
 
 test "nothing is offered with the check off, or for an end that's picked with the iron" {
-  tab = open_house("cottage")
+  tab = open_house(:cottage)
   expect ask(tab, "1") == ["", ""]
   flip_check(tab)
   expect remark(tab, "partners") == "1 could be any end."

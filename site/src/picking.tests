@@ -10,7 +10,7 @@ fn bundles(tab: BrowserTab) -> List<Text> {
 }
 
 test "freeing a clamp keeps the ends that it's wanted for, and clears the refusal" {
-  tab = open_house("bakery")
+  tab = open_house(:bakery)
   solder(tab, ["1 2", "3 4 5", "6 7 8 9"])
   expect readout(tab).starts_with("There's no clamp left")
   tab.click("Snip 1 and 2")
@@ -21,7 +21,7 @@ test "freeing a clamp keeps the ends that it's wanted for, and clears the refusa
 }
 
 test "a knot can be pressed while one of its ends is picked, and that end stays picked" {
-  tab = open_house("mill")
+  tab = open_house(:mill)
   solder(tab, ["1 2 3"])
   press_ends(tab, "3 4")
   tab.click("Snip 1, 2 and 3")
@@ -30,7 +30,7 @@ test "a knot can be pressed while one of its ends is picked, and that end stays 
 }
 
 test "X lets go only if it cuts something" {
-  tab = open_house("bakery")
+  tab = open_house(:bakery)
   solder(tab, ["3 4 5"])
   press_ends(tab, "6 7")
   tab.press("x")
@@ -51,7 +51,7 @@ test "whichever ends are picked, a snip lets go only if it was of those ends, an
 
   if ends.is_empty() { return }
   names = ends.map(end => "{end}").join(" ")
-  tab = open_house("cottage")
+  tab = open_house(:cottage)
   solder(tab, ["1 2", "3 4"])
   press_ends(tab, names)
   expect bundles(tab) == ["Snip 1 and 2", "Snip 3 and 4"]
@@ -67,7 +67,7 @@ test "whichever ends are picked, a snip lets go only if it was of those ends, an
 }
 
 test "the waiting knot has a lead from each bundle that it would take in, and solders them all" {
-  tab = open_house("townhouse")
+  tab = open_house(:townhouse)
   solder(tab, ["1 2", "3 4", "5 6"])
   press_ends(tab, "2 5 7")
   expect tab.count(css(".lead")) == 2
@@ -77,7 +77,7 @@ test "the waiting knot has a lead from each bundle that it would take in, and so
 
 test "a double click on a knot doesn't solder the picked ends, but S then does" {
   set_time_limit(120s)
-  tab = open_house("cottage")
+  tab = open_house(:cottage)
   solder(tab, ["2 3"])
   press_ends(tab, "1 4")
   tab.double_click("Snip 2 and 3")

@@ -1,20 +1,44 @@
 // The things that a player does, for the page tests to share.
+import json { Json }
 import test_tabs { BrowserTab, css, open_blank_tab, wait }
+import ./rules/houses { House, Seed }
+import ./rules/job { Move }
+import ./rules/progress { Attempt }
 
-// Opens a house with its first wiring, so that a test can know the answer.
-pub fn open_house(house: Str) -> BrowserTab {
-  open_save("\{\"first_seed\":0,\"house\":\"{house}\"}")
+pub const save_key = "cellar-to-attic"
+
+// A saved game for a test to start from. Unlike a Progress, it can be given any jobs and seals.
+pub data Save is Json {
+  first_seed: Seed = 0,
+  house: House = :cottage,
+  attempts: Map<House, Attempt> = Map(),
+  seals: Set<House> = Set(),
 }
 
-pub fn open_save(saved: Str) -> BrowserTab {
+// Opens a house with its first wiring, so that a test can know the answer.
+pub fn open_house(house: House) -> BrowserTab { open_save(Save { house }) }
+
+// Opens a house whose job has had these moves.
+pub fn open_job(house: House, seed: Seed, moves: [Move]) -> BrowserTab {
+  var save = Save { house }
+  save.attempts[house] = Attempt { seed, moves }
+  open_save(save)
+}
+
+pub fn open_save(save: Save) -> BrowserTab { open_saved_text(json.encode(save)) }
+
+// A save in an old or damaged format is written out, so that no change to a type can change it.
+pub fn open_saved_text(text: Str) -> BrowserTab {
   tab = open_blank_tab()
-  tab.store(:local, "cellar-to-attic", saved)
+  tab.store(:local, save_key, text)
 
   // The simulated browser has no audio, and tests are far quicker there than in Chromium.
   tab.store(:local, "cellar-to-attic-muted", "true")
   tab.visit("/")
   tab
 }
+
+pub fn saved_text(tab: BrowserTab) -> Text? { tab.stored(:local, save_key) }
 
 pub fn go_to(tab: BrowserTab, title: Str) { tab.click(css("[role=tab]", text: title)) }
 
@@ -106,7 +130,7 @@ pub fn light_cottage(tab: BrowserTab) {
 
 // The manor's first trip, with three bundles of four, of which one has the broken wire.
 pub fn manor_after_one_trip() -> BrowserTab {
-  tab = open_house("manor")
+  tab = open_house(:manor)
   solder(tab, ["1 2 3", "4 5 6 7", "8 9 10 11", "12 13 14 15"])
   climb(tab)
   press_ends(tab, "A B C D E F G H I J K L M N O")

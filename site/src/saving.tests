@@ -1,9 +1,10 @@
 import test_tabs { css, open_tab }
 import ./player {
-  climb, figures, go_to, knots, light_cottage, marks, open_house, open_save, press_ends, readout,
-  solder, tags,
+  climb, figures, go_to, knots, light_cottage, marks, open_house, open_job, open_saved_text,
+  press_ends, readout, solder, tags,
 }
 import ./rules/houses { House }
+import ./rules/job { Move }
 
 with test_tabs
 
@@ -17,7 +18,7 @@ const old_save = `{"first_seed":136,"house":"school","attempts":[`
   + `"bests":[["cottage",{"climbs":3,"target":2}]]}`
 
 test "an old save opens with its joints, notes, tags and score on the same wires" {
-  tab = open_save(old_save)
+  tab = open_saved_text(old_save)
   expect figures(tab) == ["1", "3", "1/15"] and knots(tab, "cellar") == ["Snip 1, 2, 3 and 4"]
   expect marks(tab, "cellar", 1) == "4 4 4 4 1 1 1 1 1 1 1 1 1 1 1"
   expect marks(tab, "attic", 1) == "3 ? 3 ? ? ? ? ? 3 1 ? ? ? ? ?"
@@ -29,8 +30,14 @@ test "an old save opens with its joints, notes, tags and score on the same wires
   expect tab.is_visible("Lit in 3 climbs!") and tab.count(css(".bulbs .lit")) == 2
 }
 
+test "a save needs only its first wiring, and then opens in the cottage" {
+  tab = open_saved_text(`{"first_seed":0}`)
+  light_cottage(tab)
+  expect tab.is_visible("The Cottage") and tab.is_visible("Lit in 0 climbs!")
+}
+
 test "a snip and a removed tag are in the job that's shown, before and after a reload" {
-  tab = open_house("cottage")
+  tab = open_house(:cottage)
   solder(tab, ["1 2 3"])
   press_ends(tab, "3")
   tab.click("Snip these")
@@ -49,18 +56,14 @@ test "a snip and a removed tag are in the job that's shown, before and after a r
 // The wirings are pinned in native code, but players get them from the page's JavaScript.
 test "the page deals the same wires as the code that's pinned" {
   (house, seed) = (each(House.all), each(1, 199))
-  var moves = ""
-  for cellar, attic in house.wiring(seed).attic_places {
-    moves.add("\{\"tag\":[{cellar},{attic}]},")
-  }
-
-  attempt = "[\"{house.name}\",\{\"seed\":{seed},\"moves\":[{moves}\"switch_on\"]}]"
-  tab = open_save("\{\"first_seed\":0,\"house\":\"{house.name}\",\"attempts\":[{attempt}]}")
+  wires = house.wiring(seed).attic_places
+  right_tags = List.filled_by(wires.size, cellar => Move.tag(cellar, wires[cellar]))
+  tab = open_job(house, seed, right_tags + [Move.switch_on])
   expect tab.is_visible("The {house.title}") and tab.is_visible("Lit in 0 climbs!")
 }
 
 test "play goes on when nothing can be saved, though the saved job is then another" {
-  tab = open_house("cottage")
+  tab = open_house(:cottage)
   tab.set_storage_full(true)
   climb(tab)
   light_cottage(tab)
@@ -69,7 +72,7 @@ test "play goes on when nothing can be saved, though the saved job is then anoth
 }
 
 test "an undo that can't be saved is made, and the page says that it isn't saved" {
-  tab = open_house("cottage")
+  tab = open_house(:cottage)
   solder(tab, ["1 2"])
   tab.set_storage_full(true)
   tab.click("Undo")

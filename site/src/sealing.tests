@@ -1,8 +1,9 @@
 // The credit for being sure.
 import test_tabs { BrowserTab, css, wait }
 import ./player {
-  climb, figures, flip_check, light_cottage, make_first_trip, manor_after_two_trips, open_house,
-  open_save, press_ends, remark, settle_cottage, solder, start_watching, write_tags,
+  Save, climb, figures, flip_check, light_cottage, make_first_trip, manor_after_two_trips,
+  open_house, open_save, open_saved_text, press_ends, remark, save_key, saved_text, settle_cottage,
+  solder, start_watching, write_tags,
 }
 import ./rules/ends { End }
 import ./rules/houses { House, Seed }
@@ -26,7 +27,7 @@ fn verdict(tab: BrowserTab) -> (Text, Int, Bool) {
 }
 
 test "settling every wire within the target earns a seal, with the check on or off" {
-  tab = open_house("cottage")
+  tab = open_house(:cottage)
   if each(true, false) { flip_check(tab) }
   settle_cottage(tab)
   expect sealed(tab) == ""
@@ -66,7 +67,7 @@ test "being sure a climb too late earns no seal" {
 }
 
 test "a fuse's climbs count against the seal" {
-  tab = open_house("cottage")
+  tab = open_house(:cottage)
   settle_cottage(tab)
   for letters in ["E C B A D F", "E C B A F D"] {
     write_tags(tab, letters)
@@ -86,7 +87,7 @@ fn cottage_letters(seed: Seed) -> Text {
 
 test "a lucky guess earns no seal, doesn't stand in the way of one, and doesn't take it back" {
   set_time_limit(120s)
-  tab = open_house("cottage")
+  tab = open_house(:cottage)
   light_cottage(tab)
   expect verdict(tab) == ("Lit in 0 climbs! Your notes left 6 wires open.", 3, false)
     and sealed(tab) == ""
@@ -106,7 +107,7 @@ test "a lucky guess earns no seal, doesn't stand in the way of one, and doesn't 
   write_tags(tab, cottage_letters(1))
   tab.click("Switch on")
   expect verdict(tab) == ("Lit in 2 climbs! Your notes settled every wire.", 3, true)
-  saved = tab.stored(:local, "cellar-to-attic") else panic("it's saved")
+  saved = saved_text(tab) else panic("it's saved")
   expect saved.contains(`"bests":[["cottage",{"climbs":0,"target":2}]]`)
 
   tab.click("Play again")
@@ -117,17 +118,19 @@ test "a lucky guess earns no seal, doesn't stand in the way of one, and doesn't 
 }
 
 test "an old save opens with its bulbs, no seal and no notice" {
-  tab = open_save(`{"first_seed":0,"house":"inn","bests":[["cottage",{"climbs":2,"target":2}]]}`)
+  tab = open_saved_text(
+    `{"first_seed":0,"house":"inn","bests":[["cottage",{"climbs":2,"target":2}]]}`
+  )
   expect tab.is_visible("The Inn") and tab.count(css("[role=tab]:first-child .bulbs .lit")) == 3
   expect sealed(tab) == "" and tab.count(css(".loss")) == 0
 }
 
 test "a job that an old save has already lit has no seal, however sure its notes were" {
-  tab = open_house("cottage")
+  tab = open_house(:cottage)
   settle_cottage(tab)
   light_cottage(tab)
-  saved = tab.stored(:local, "cellar-to-attic") else panic("it's saved")
-  tab.store(:local, "cellar-to-attic", saved.replace(`,"seals":["cottage"]`, ""))
+  saved = saved_text(tab) else panic("it's saved")
+  tab.store(:local, save_key, saved.replace(`,"seals":["cottage"]`, ""))
   tab.reload()
   expect verdict(tab) == ("Lit in 2 climbs! Your notes settled every wire.", 3, false)
     and sealed(tab) == ""
@@ -135,7 +138,7 @@ test "a job that an old save has already lit has no seal, however sure its notes
 
 test "watching the electrician earns no seal" {
   set_time_limit(120s)
-  tab = open_house("inn")
+  tab = open_house(:inn)
   flip_check(tab)
   start_watching(tab)
   wait(2m)
@@ -147,13 +150,8 @@ test "watching the electrician earns no seal" {
 }
 
 test "a tab that hasn't heard of a seal doesn't save over it" {
-  tab = open_house("inn")
-  tab.store(
-    :local,
-    "cellar-to-attic",
-    `{"first_seed":0,"house":"inn","seals":["mill"]}`,
-    is_heard: false,
-  )
+  tab = open_house(:inn)
+  tab.store(:local, save_key, `{"first_seed":0,"house":"inn","seals":["mill"]}`, is_heard: false)
   climb(tab)
   tab.reload()
   expect figures(tab)[0] == "1" and sealed(tab) == "Mill"
@@ -161,8 +159,7 @@ test "a tab that hasn't heard of a seal doesn't save over it" {
 
 test "a street of seals fits a phone" {
   set_time_limit(120s)
-  seals = House.all.map(house => "\"{house.name}\"").join(",")
-  tab = open_save("\{\"first_seed\":0,\"seals\":[{seals}]}")
+  tab = open_save(Save { seals: Set.of(House.all) })
   tab.resize(375, 800)
   expect tab.count(css(".street .seal")) == 7 and not tab.overflows_horizontally(css(".street"))
 }

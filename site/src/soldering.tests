@@ -4,7 +4,7 @@ import ./player { climb, figures, go_to, knots, open_house, press_ends, readout,
 with test_tabs
 
 test "bundles are soldered, added to and snipped" {
-  tab = open_house("cottage")
+  tab = open_house(:cottage)
   solder(tab, ["1 2", "6 4", "4 5"])
   expect knots(tab, "cellar") == ["Snip 1 and 2", "Snip 4, 5 and 6"]
 
@@ -18,7 +18,7 @@ test "bundles are soldered, added to and snipped" {
 }
 
 test "the wires of a bundle are drawn to one knot, and the others hang straight" {
-  tab = open_house("cottage")
+  tab = open_house(:cottage)
   solder(tab, ["2 5"])
   expect tab.count(css(".cellar .sleeve.bare")) == 4
   for x in [220, 660] {
@@ -27,14 +27,14 @@ test "the wires of a bundle are drawn to one knot, and the others hang straight"
 }
 
 test "a double click on the waiting knot solders it, and doesn't snip it again" {
-  tab = open_house("cottage")
+  tab = open_house(:cottage)
   press_ends(tab, "1 2 3 2")
   tab.double_click("Solder 1 and 3")
   expect knots(tab, "cellar") == ["Snip 1 and 3"]
 }
 
 test "a bundle that the toolbox can't make is refused, and can be put right" {
-  tab = open_house("inn")
+  tab = open_house(:inn)
   solder(tab, ["1 2 3"])
   expect readout(tab) == "This iron can only join two ends."
   press_ends(tab, "3")
@@ -47,7 +47,7 @@ test "a bundle that the toolbox can't make is refused, and can be put right" {
 }
 
 test "a climb waits for a half-made bundle, counts once, and leaves the cellar out of reach" {
-  tab = open_house("cottage")
+  tab = open_house(:cottage)
   solder(tab, ["1 2"])
   press_ends(tab, "3 4")
   expect tab.is_disabled("End A") and not tab.is_visible("Climb up")
@@ -61,7 +61,7 @@ test "a climb waits for a half-made bundle, counts once, and leaves the cellar o
 }
 
 test "two tabs work on the same job, and it outlasts a reload" {
-  tab = open_house("townhouse")
+  tab = open_house(:townhouse)
   other = open_tab("/")
   press_ends(tab, "1 2")
   solder(other, ["3 4"])
@@ -75,7 +75,7 @@ test "two tabs work on the same job, and it outlasts a reload" {
 }
 
 test "ends that are picked in a large house are let go on the way to a small one" {
-  tab = open_house("townhouse")
+  tab = open_house(:townhouse)
   press_ends(tab, "14 15")
   go_to(each(tab, open_tab("/")), "Cottage")
   expect tab.count(css(".cellar .sleeve.bare")) == 6 and tab.is_visible("Climb up")

@@ -4,7 +4,7 @@ import ./player { climb, figures, light_cottage, open_house, press_ends, readout
 with test_tabs
 
 test "a tag can start on either floor, be changed, and be removed" {
-  tab = open_house("cottage")
+  tab = open_house(:cottage)
   tab.click("Tags")
   press_ends(tab, "1 2 E B 6")
   expect tags(tab, "cellar") == "· E · · · B" and tags(tab, "attic") == "· 6 · · 2 ·"
@@ -24,7 +24,7 @@ test "a tag can start on either floor, be changed, and be removed" {
 }
 
 test "an end that's held for a tag isn't carried over to the iron" {
-  tab = open_house("cottage")
+  tab = open_house(:cottage)
   tab.click("Tags")
   press_ends(tab, "F")
   tab.click("Iron")
@@ -33,7 +33,7 @@ test "an end that's held for a tag isn't carried over to the iron" {
 }
 
 test "right tags light every room, and the bulbs are kept when the house is played again" {
-  tab = open_house("cottage")
+  tab = open_house(:cottage)
   climb(tab)
   climb(tab)
   light_cottage(tab)
@@ -50,7 +50,7 @@ test "right tags light every room, and the bulbs are kept when the house is play
 }
 
 test "wrong tags blow a fuse, which costs two climbs" {
-  tab = open_house("cottage")
+  tab = open_house(:cottage)
   climb(tab)
   tab.click("Tags")
   press_ends(tab, "1 E 2 C 3 B 4 F 5 D 6 A")
@@ -67,7 +67,7 @@ test "wrong tags blow a fuse, which costs two climbs" {
 }
 
 test "the broken wire is shown only once the house is lit" {
-  tab = open_house("mill")
+  tab = open_house(:mill)
   tab.click("Tags")
   press_ends(tab, "1 I 2 J 3 L 4 N 5 E 6 B 7 K 8 A 9 H 10 O 11 F 12 C 13 G 14 D 15 M")
   expect tab.count(css(".splice")) == 0

@@ -17,7 +17,7 @@ fn expect_fit(tab: BrowserTab) {
 
 test "at 305 px, the buttons for picked ends and for tags are inside the toolbox" {
   set_time_limit(120s)
-  tab = open_house("manor")
+  tab = open_house(:manor)
   tab.resize(305, 800)
   solder(tab, ["1 2"])
   press_ends(tab, "2 3")
@@ -33,7 +33,7 @@ test "at 305 px, the buttons for picked ends and for tags are inside the toolbox
 
 test "whatever the toolbox holds is whole and inside it, from 305 px up" {
   set_time_limit(120s)
-  tab = open_house("manor")
+  tab = open_house(:manor)
   tab.set_storage_full(true)
   solder(tab, ["1 2 3 10 11 12"])
   match each("stairs", "picked", "reading", "tags", "playback", "verdict") {

@@ -2,7 +2,8 @@
 import json
 import test_tabs { BrowserTab, css, open_blank_tab, open_tab, wait }
 import ./player {
-  climb, figures, go_to, knots, light_cottage, open_house, press_ends, readout, solder, start_over,
+  climb, figures, go_to, knots, light_cottage, open_house, press_ends, readout, save_key,
+  saved_text, solder, start_over,
 }
 import ./rules/ends { End }
 import ./rules/houses { House }
@@ -11,26 +12,24 @@ import ./rules/progress { Progress }
 
 with test_tabs
 
-fn saved(tab: BrowserTab) -> Text? { tab.stored(:local, "cellar-to-attic") }
-
 // Takes some steps in another tab, whose saves `tab` isn't told of.
 fn unheard_by(tab: BrowserTab, steps: fn(BrowserTab)) {
   other = open_blank_tab(browser: "other")
   for key in tab.stored_keys(:local) { other.store(:local, key, tab.stored(:local, key)) }
   other.visit("/")
   steps(other)
-  tab.store(:local, "cellar-to-attic", saved(other), is_heard: false)
+  tab.store(:local, save_key, saved_text(other), is_heard: false)
 }
 
 // Tells the tab of a whole job in the cottage in one go, as when it wakes after being frozen.
 fn hear_at_once(tab: BrowserTab, moves: [Move]) {
   var progress = Progress(0)
   for move in moves { progress.make(progress.snapshot(), move, 2) }
-  tab.store(:local, "cellar-to-attic", json.encode(progress))
+  tab.store(:local, save_key, json.encode(progress))
 }
 
 test "playing a lit house again doesn't wipe the job that another tab has gone on to" {
-  tab = open_house("cottage")
+  tab = open_house(:cottage)
   light_cottage(tab)
   unheard_by(tab, other => {
     go_to(other, "Inn")
@@ -44,7 +43,7 @@ test "playing a lit house again doesn't wipe the job that another tab has gone o
 }
 
 test "a climb in one house isn't charged to another, and the next one counts" {
-  tab = open_house("cottage")
+  tab = open_house(:cottage)
   unheard_by(tab, other => go_to(other, "Inn"))
   climb(tab)
   expect tab.is_visible("The Inn") and figures(tab) == ["0", "2", "0/15"]
@@ -54,14 +53,14 @@ test "a climb in one house isn't charged to another, and the next one counts" {
 }
 
 test "ends that were picked in the cellar aren't soldered in the attic" {
-  tab = open_house("cottage")
+  tab = open_house(:cottage)
   unheard_by(tab, other => climb(other))
   solder(tab, ["1 2"])
   expect tab.is_visible("Climb down") and tab.count(css(".knot")) == 0
 }
 
 test "the buzzer isn't clipped to an end of a house that the player has left" {
-  tab = open_house("inn")
+  tab = open_house(:inn)
   tab.click("Buzzer")
   unheard_by(tab, other => go_to(other, "Cottage"))
   press_ends(tab, each("2", "15"))
@@ -70,7 +69,7 @@ test "the buzzer isn't clipped to an end of a house that the player has left" {
 
 test "a question about one job can't wipe the next in the same house" {
   (question, answer) = each(("Start over", "Rewire"), ("Watch the electrician", "Watch"))
-  tab = open_house("cottage")
+  tab = open_house(:cottage)
   tab.click(question)
   other = open_tab("/")
   start_over(other)
@@ -81,7 +80,7 @@ test "a question about one job can't wipe the next in the same house" {
 }
 
 test "an undo doesn't take back a move that this tab hasn't seen, and the next one counts" {
-  tab = open_house("cottage")
+  tab = open_house(:cottage)
   solder(tab, ["1 2"])
   unheard_by(tab, other => solder(other, ["3 4"]))
   tab.click("Undo")
@@ -93,19 +92,19 @@ test "an undo doesn't take back a move that this tab hasn't seen, and the next o
 }
 
 test "an undo doesn't reach past another tab's climb, or into the house that it has gone to" {
-  tab = open_house("inn")
+  tab = open_house(:inn)
   solder(tab, ["1 2"])
   go_to(tab, "Cottage")
   solder(tab, ["1 2"])
   has_climbed = each(true, false)
   unheard_by(tab, other => if has_climbed { climb(other) } else { go_to(other, "Inn") })
-  before = saved(tab)
+  before = saved_text(tab)
   tab.click("Undo")
-  expect saved(tab) == before and tab.is_disabled("Undo") == has_climbed
+  expect saved_text(tab) == before and tab.is_disabled("Undo") == has_climbed
 }
 
 test "two tabs undo the same moves, and the word on an undo goes when the other moves" {
-  tab = open_house("cottage")
+  tab = open_house(:cottage)
   other = open_tab("/")
   solder(tab, ["1 2", "3 4"])
   tab.click("Undo")
@@ -116,7 +115,7 @@ test "two tabs undo the same moves, and the word on an undo goes when the other 
 }
 
 test "a silence doesn't outlast a joint that another tab makes on the other floor" {
-  tab = open_house("cottage")
+  tab = open_house(:cottage)
   tab.click("Buzzer")
   press_ends(tab, "2")
   expect readout(tab) == "Silence. Nothing here is connected to 2."
@@ -129,7 +128,7 @@ test "a silence doesn't outlast a joint that another tab makes on the other floo
 test "any reading that's still shown is true, whatever another tab does on either floor" {
   set_time_limit(120s)
   var moves: List<Move> = [:climb, :solder([2, 4]), :climb, :buzz(1)]
-  tab = open_house("cottage")
+  tab = open_house(:cottage)
   hear_at_once(tab, moves)
   tab.click("Buzzer")
   press_ends(tab, "2")

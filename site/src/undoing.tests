@@ -2,8 +2,8 @@
 import test_tabs { BrowserTab, css, open_tab, wait }
 import ./player {
   climb, figures, flip_check, go_to, knots, light_cottage, make_first_trip, make_second_trip, marks,
-  open_house, open_save, picked, press_ends, readout, remark, solder, start_over, start_watching,
-  tags, write_tags,
+  open_house, open_saved_text, picked, press_ends, readout, remark, solder, start_over,
+  start_watching, tags, write_tags,
 }
 
 with test_tabs
@@ -17,7 +17,7 @@ fn undo(tab: BrowserTab) -> Text {
 fn tool(tab: BrowserTab) -> Text { tab.texts(css(".toolbox [aria-pressed=true]")).join(" ") }
 
 test "each press goes one solder further back, and names its ends in order" {
-  tab = open_house("cottage")
+  tab = open_house(:cottage)
   expect tab.is_disabled("Undo")
   solder(tab, ["2 3", "6 4 5"])
   expect undo(tab) == "Undid soldering 4, 5 and 6." and knots(tab, "cellar") == ["Snip 2 and 3"]
@@ -26,7 +26,7 @@ test "each press goes one solder further back, and names its ends in order" {
 }
 
 test "the keys undo a merge and a snip of all or part of the floor" {
-  tab = open_house("townhouse")
+  tab = open_house(:townhouse)
   both: List<Text> = ["Snip 1 and 2", "Snip 3, 4 and 5"]
   solder(tab, ["1 2", "3 4 5", "2 3"])
   expect knots(tab, "cellar") == ["Snip 1, 2, 3, 4 and 5"]
@@ -44,7 +44,7 @@ test "the keys undo a merge and a snip of all or part of the floor" {
 }
 
 test "with nothing to undo, the keys don't even let go of the picked ends" {
-  tab = open_house("cottage")
+  tab = open_house(:cottage)
   solder(tab, ["2 3"])
   climb(tab)
   tab.click("Iron")
@@ -55,14 +55,14 @@ test "with nothing to undo, the keys don't even let go of the picked ends" {
 }
 
 test "the keys undo nothing in a lit house" {
-  tab = open_house("cottage")
+  tab = open_house(:cottage)
   light_cottage(tab)
   tab.press(each("u", "ctrl+z"))
   expect tab.is_visible("Lit in 0 climbs!") and figures(tab)[2] == "6/6"
 }
 
 test "there's no Undo while the electrician works" {
-  tab = open_house("manor")
+  tab = open_house(:manor)
   solder(tab, ["1 2"])
   expect tab.is_visible("Undo")
   start_watching(tab)
@@ -80,7 +80,7 @@ test "there's no Undo while the electrician works" {
 }
 
 test "the help lists Undo and its keys, which do nothing behind it" {
-  tab = open_house("cottage")
+  tab = open_house(:cottage)
   solder(tab, ["2 3"])
   tab.click("How to play")
   expect tab.texts(css(".help li b")).has("Undo")
@@ -92,7 +92,7 @@ test "the help lists Undo and its keys, which do nothing behind it" {
 }
 
 test "a snip names just the picked ends that were in a bundle, on the floor where it was" {
-  tab = open_house("cottage")
+  tab = open_house(:cottage)
   climb(tab)
   tab.click("Iron")
   solder(tab, ["A B", "C D E"])
@@ -103,7 +103,7 @@ test "a snip names just the picked ends that were in a bundle, on the floor wher
 }
 
 test "undoing a tag brings back those that it replaced, and one written again is passed over" {
-  tab = open_house("cottage")
+  tab = open_house(:cottage)
   tab.click("Tags")
   press_ends(tab, "1 E 2 C 1 C")
   expect figures(tab)[2] == "1/6"
@@ -118,7 +118,7 @@ test "undoing a tag brings back those that it replaced, and one written again is
 }
 
 test "a refused move doesn't count, and an undo clears the refusal and the picked ends" {
-  tab = open_house("mill")
+  tab = open_house(:mill)
   knot = "Snip 1, 2, 3, 4, 5, 6, 7 and 8"
   solder(tab, ["1 2 3 4 5 6 7 8"])
   tab.click(knot)
@@ -131,7 +131,7 @@ test "a refused move doesn't count, and an undo clears the refusal and the picke
 }
 
 test "a buzz that wasn't noted is passed over, and its reading goes" {
-  tab = open_house("cottage")
+  tab = open_house(:cottage)
   solder(tab, ["2 3"])
   tab.click("Buzzer")
   press_ends(tab, "2")
@@ -142,7 +142,7 @@ test "a buzz that wasn't noted is passed over, and its reading goes" {
 }
 
 test "the word on an undo stays until the player does something else" {
-  tab = open_house("cottage")
+  tab = open_house(:cottage)
   solder(tab, ["2 3"])
   tab.click("Undo")
   wait(1m)
@@ -156,7 +156,7 @@ test "the word on an undo stays until the player does something else" {
 }
 
 test "the check follows an undo, which forfeits neither bulbs nor the seal" {
-  tab = open_house("cottage")
+  tab = open_house(:cottage)
   flip_check(tab)
   make_first_trip(tab)
   press_ends(tab, "A B")
@@ -181,7 +181,7 @@ test "the check follows an undo, which forfeits neither bulbs nor the seal" {
 }
 
 test "a climb can't be undone, and nor can a note" {
-  tab = open_house("cottage")
+  tab = open_house(:cottage)
   solder(tab, ["2 3"])
   climb(tab)
   expect tab.is_disabled("Undo")
@@ -201,7 +201,7 @@ test "a climb can't be undone, and nor can a note" {
 }
 
 test "a fuse can't be undone, and going back to its tags doesn't let them be tried again" {
-  tab = open_house("cottage")
+  tab = open_house(:cottage)
   write_tags(tab, "C E B A F D")
   tab.click("Switch on")
   expect tab.is_disabled("Undo")
@@ -211,7 +211,7 @@ test "a fuse can't be undone, and going back to its tags doesn't let them be tri
 }
 
 test "each house has its own moves to undo, from an old save and after a reload" {
-  tab = open_save(
+  tab = open_saved_text(
     `{"first_seed":0,"house":"bakery","attempts":[["bakery",{"seed":0,"moves":[{"solder":[0,1,2]},{"solder":[3,4]}]}]]}`
   )
   go_to(tab, "Inn")
@@ -226,7 +226,7 @@ test "each house has its own moves to undo, from an old save and after a reload"
 
 test "on a phone, Undo is in sight with all the other buttons, and none is cut off" {
   set_time_limit(120s)
-  tab = open_house("manor")
+  tab = open_house(:manor)
   tab.resize(390, 800)
   solder(tab, ["1 2"])
   press_ends(tab, "2 3")
@@ -242,7 +242,7 @@ test "on a phone, Undo is in sight with all the other buttons, and none is cut o
 }
 
 test "the keys still work once the focused button has undone the last move" {
-  tab = open_house("cottage")
+  tab = open_house(:cottage)
   solder(tab, ["2 3"])
   tab.press_in("Undo", "enter")
   expect tab.is_disabled("Undo")

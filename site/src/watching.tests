@@ -7,7 +7,7 @@ import ./player {
 with test_tabs
 
 test "the electrician lights the player's own wiring, in the target number of climbs" {
-  tab = open_house("mill")
+  tab = open_house(:mill)
   start_watching(tab)
   expect tab.is_disabled("End 1")
   wait(2m)
@@ -20,7 +20,7 @@ test "the electrician lights the player's own wiring, in the target number of cl
 }
 
 test "the plan can be stepped through, and stepping pauses it" {
-  tab = open_house("cottage")
+  tab = open_house(:cottage)
   light_cottage(tab)
   tab.click("Watch the electrician")
   for _ in 0..4 { tab.click("Next move") }
@@ -39,7 +39,7 @@ test "the plan can be stepped through, and stepping pauses it" {
 
 test "the playback names each wire only once every end has its marks" {
   set_time_limit(120s)
-  tab = open_house("mill")
+  tab = open_house(:mill)
   start_watching(tab)
   while not readout(tab).starts_with("By her notes") { tab.click("Next move") }
   expect tab.count(css(".mark")) == 4 * 30 and tab.count(css(".mark.unknown")) == 0
@@ -48,7 +48,7 @@ test "the playback names each wire only once every end has its marks" {
 }
 
 test "reloading after a look at the answer doesn't bring that wiring back" {
-  tab = open_house("cottage")
+  tab = open_house(:cottage)
   start_watching(tab)
   tab.reload()
   light_cottage(tab)
@@ -56,7 +56,7 @@ test "reloading after a look at the answer doesn't bring that wiring back" {
 }
 
 test "going to another house ends the showing" {
-  tab = open_house("townhouse")
+  tab = open_house(:townhouse)
   start_watching(tab)
   wait(11s)
   go_to(tab, "Cottage")
@@ -65,7 +65,7 @@ test "going to another house ends the showing" {
 }
 
 test "starting over asks first" {
-  tab = open_house("cottage")
+  tab = open_house(:cottage)
   climb(tab)
   tab.click(each("Start over", "Watch the electrician"))
   tab.click("Cancel")
@@ -75,7 +75,7 @@ test "starting over asks first" {
 }
 
 test "a question about one house can't wipe another" {
-  tab = open_house("cottage")
+  tab = open_house(:cottage)
   tab.click("Start over")
   other = open_tab("/")
   go_to(other, "Inn")
