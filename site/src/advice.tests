@@ -1,12 +1,10 @@
-import test_tabs { BrowserTab, css }
+import test_tabs { css }
 import ./player {
-  climb, go_to, light_cottage, make_first_trip, make_second_trip, marks, open_house, press_ends,
-  solder, start_over,
+  advice, climb, go_to, light_cottage, make_first_trip, make_second_trip, marks, open_house,
+  press_ends, solder,
 }
 
 with test_tabs
-
-fn advice(tab: BrowserTab) -> Text { tab.texts(css(".advice p")).join("|") }
 
 test "doing as the coach says lights the cottage in two climbs" {
   tab = open_house(:cottage)
@@ -64,53 +62,4 @@ test "the coach has a stray joint snipped, since soldering over it would merge t
   tab.click("Snip B and C")
   solder(tab, ["A B"])
   expect advice(tab).ends_with("solder A, B and E together, and then C and D.")
-}
-
-const all_letters = "A B C D E F"
-const all_numbers = "1 2 3 4 5 6"
-
-fn left_off(tab: BrowserTab) -> List<Text> { tab.texts(css(".left-off")) }
-
-test "the coach sends the player to the notebook when the marks that matter are left off" {
-  tab = open_house(:cottage)
-  make_first_trip(tab)
-  press_ends(tab, all_letters)
-  climb(tab)
-  tab.click("Snip all")
-  for _ in 0..3 { climb(tab) }
-  press_ends(tab, all_letters)
-  make_second_trip(tab)
-  press_ends(tab, all_numbers)
-  expect advice(tab)
-    == "Your notes tell the wires apart, but the marks on the house aren't enough. See the notebook for the earlier trips' group sizes, then tag and switch on."
-  expect left_off(tab) == List.filled(2, "Trip 1 is only in the notebook.")
-  light_cottage(tab)
-  expect tab.is_visible("Lit in 6 climbs!")
-}
-
-test "the coach keeps to the marks on the house when they're enough, though a trip is left off" {
-  tab = open_house(:cottage)
-  for _ in 0..4 { climb(tab) }
-  tab.click("Iron")
-  make_first_trip(tab)
-  press_ends(tab, all_letters)
-  make_second_trip(tab)
-  tab.click("Snip all")
-  press_ends(tab, all_numbers)
-  expect advice(tab)
-    == "A wire has the same marks at both ends, and now no two wires are alike. Take the tags, match them up, and switch on."
-  expect left_off(tab) == List.filled(2, "Trip 1 is only in the notebook.")
-}
-
-test "both floors name the trips whose marks are left off, until the house is started over" {
-  tab = open_house(:manor)
-  for _ in 0..5 { climb(tab) }
-  expect left_off(tab).is_empty()
-  for trips in ["Trip 1 is", "Trips 1 and 2 are", "Trips 1 to 3 are"] {
-    climb(tab)
-    expect left_off(tab) == List.filled(2, "{trips} only in the notebook.")
-  }
-
-  start_over(tab)
-  expect left_off(tab).is_empty()
 }

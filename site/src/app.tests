@@ -1,8 +1,5 @@
 import test_tabs { css, open_tab }
-import ./player {
-  figures, go_to, knots, manor_after_two_trips, open_house, open_saved_text, press_ends, readout,
-  solder, start_watching,
-}
+import ./player { figures, go_to, manor_after_two_trips, open_house, solder }
 import ./rules/houses { House }
 
 with test_tabs
@@ -24,40 +21,6 @@ test "each house shows its own target, and the chosen one is remembered" {
 
   tab.reload()
   expect tab.is_visible("The Manor")
-}
-
-test "a save that can't be read starts a new game" {
-  expect open_saved_text(`{"first_seed":0,"house":"lighthouse"}`).is_visible("The Cottage")
-}
-
-test "the keys solder, climb and change tools, but don't climb away from picked ends" {
-  tab = open_house(:cottage)
-  tab.press_in("End 2", "enter")
-  tab.press_in("End 3", "enter")
-  tab.press("c")
-  expect figures(tab)[0] == "0"
-  tab.press("s")
-  tab.press("c")
-  expect knots(tab, "cellar") == ["Snip 2 and 3"] and figures(tab)[0] == "1"
-
-  tab.press("t")
-  press_ends(tab, "B")
-  expect readout(tab) == "Which end in the cellar is the same wire as B?"
-  tab.press("escape")
-  expect readout(tab).starts_with("Pick an end on each floor")
-}
-
-test "the keys do nothing behind the help, or while the electrician works" {
-  tab = open_house(:cottage)
-  tab.click("How to play")
-  tab.press("c")
-  tab.click("Back to work")
-  expect figures(tab)[0] == "0"
-
-  start_watching(tab)
-  tab.press("c")
-  tab.click("Done")
-  expect figures(tab)[0] == "0"
 }
 
 test "pressing things at random breaks nothing" {

@@ -1,5 +1,5 @@
 // The cottage's wires are 1–E, 2–C, 3–B, 4–A, 5–F and 6–D.
-import test_tabs { css, open_tab, wait }
+import test_tabs { css, wait }
 import ./player { climb, go_to, make_first_trip, marks, open_house, press_ends, readout, solder }
 
 with test_tabs
@@ -62,17 +62,6 @@ test "a sweep that's interrupted is still noted, and doesn't follow the player t
   expect marks(tab, "attic", 1) == "3 2 2 3 ? 3"
 }
 
-test "the buzzing stops when another tab snips the joint" {
-  tab = open_house(:cottage)
-  solder(tab, ["2 3"])
-  tab.click("Buzzer")
-  press_ends(tab, "2")
-  wait(1s)
-  expect tab.texts(css(".buzzing")) == ["3"]
-  open_tab("/").click("Snip all")
-  expect tab.count(css(".buzzing")) == 0
-}
-
 test "pointing at an end picks out its own bundle from others of the same size" {
   tab = open_house(:inn)
   solder(tab, ["1 3", "2 4"])
@@ -80,18 +69,6 @@ test "pointing at an end picks out its own bundle from others of the same size" 
   tab.hover(css(".cellar .mark:nth-child(4)"))
   expect tab.count(css(".companion")) == 2
     and tab.count(css(".cellar .companion:nth-child(2)")) == 1
-}
-
-test "the sound can be turned on, which is remembered, and the buzzer works with it" {
-  set_time_limit(120s)
-  tab = open_house(:cottage)
-  tab.click("Turn sound on")
-  tab.reload()
-  solder(tab, ["2 3"])
-  climb(tab)
-  press_ends(tab, "B")
-  wait(1s)
-  expect tab.is_visible("Turn sound off") and tab.texts(css(".buzzing")) == ["C"]
 }
 
 test "a player who tries the buzzer on their opening bundles isn't told to snip them" {

@@ -3,7 +3,7 @@ import json
 import random
 import test_tabs { BrowserTab, css, open_tab, role }
 import ./player {
-  climb, figures, go_to, light_cottage, make_second_trip, open_house, press_ends, saved_text,
+  climb, figures, go_to, knots, light_cottage, make_second_trip, open_house, press_ends, saved_text,
   solder, start_over, start_watching,
 }
 import ./rules/progress { Progress }
@@ -147,12 +147,20 @@ test "a refused move saves nothing, so the warning stays though there's room aga
   expect tab.is_visible("This iron can only join two ends.") and is_warning(tab)
 }
 
-test "the toolbox hides no more of the house with the warning than without it" {
-  set_time_limit(120s)
-  tab = open_house(:manor)
-  tab.resize(each(305, 390), 600)
-  before = tab.bounding_box(css(".toolbox"))
+test "play goes on when nothing can be saved, though the saved job is then another" {
+  tab = open_house(:cottage)
   tab.set_storage_full(true)
+  climb(tab)
+  light_cottage(tab)
+  expect tab.is_visible("Lit in 1 climb!")
+  expect tab.has_text(css("body"), warning)
+}
+
+test "an undo that can't be saved is made, and the page says that it isn't saved" {
+  tab = open_house(:cottage)
   solder(tab, ["1 2"])
-  expect is_warning(tab) and tab.bounding_box(css(".toolbox")).y >= before.y
+  tab.set_storage_full(true)
+  tab.click("Undo")
+  expect knots(tab, "cellar").is_empty()
+  expect tab.has_text(css("body"), warning)
 }

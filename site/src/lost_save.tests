@@ -107,3 +107,7 @@ test "the notice stays in sight in a small window, however far it's scrolled" {
   expect tab.bounding_box(css("h1")).y < -200.0
   expect 0.0 <= tab.bounding_box(css(".loss")).y < 100.0
 }
+
+test "a save that can't be read starts a new game" {
+  expect open_saved_text(`{"first_seed":0,"house":"lighthouse"}`).is_visible("The Cottage")
+}

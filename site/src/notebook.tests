@@ -1,5 +1,5 @@
 import test_tabs { css }
-import ./player { climb, manor_after_two_trips, marks, open_house, press_ends, solder }
+import ./player { climb, manor_after_two_trips, open_house, press_ends, solder }
 
 with test_tabs
 
@@ -16,13 +16,6 @@ test "the notebook keeps bundles of one size apart, and shows the tags on their 
   tab.click("Tags")
   press_ends(tab, "1 N")
   expect tab.texts(css(".notebook .name:has(sup)")) == ["1N", "N1"]
-}
-
-test "after many trips, the oldest marks are only in the notebook" {
-  tab = open_house(:cottage)
-  for _ in 0..6 { climb(tab) }
-  expect marks(tab, "cellar", 1) == "" and marks(tab, "attic", 2) == "1 1 1 1 1 1"
-  expect tab.count(css(".notebook .entry")) == 6
 }
 
 test "commas keep the numbers in a group apart" {

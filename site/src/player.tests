@@ -78,6 +78,9 @@ pub fn picked(tab: BrowserTab) -> Text { tab.texts(css(".wire-end[aria-pressed=t
 
 pub fn readout(tab: BrowserTab) -> Text { tab.texts(css(".readout")).join("|") }
 
+// Returns what the coach says, or the hints that are shown.
+pub fn advice(tab: BrowserTab) -> Text { tab.texts(css(".advice p")).join("|") }
+
 pub fn knots(tab: BrowserTab, floor: Str) -> List<Text> {
   count = tab.count(css(".{floor} .knot"))
   List.filled_by(count, i => tab.name_of(css(".{floor} .knot:nth-of-type({i + 1})")))

@@ -1,7 +1,7 @@
-import test_tabs { css, open_tab }
+import test_tabs { css }
 import ./player {
-  climb, figures, go_to, knots, light_cottage, marks, open_house, open_job, open_saved_text,
-  press_ends, readout, solder, tags,
+  figures, go_to, knots, light_cottage, marks, open_house, open_job, open_saved_text, press_ends,
+  readout, solder, tags,
 }
 import ./rules/houses { House }
 import ./rules/job { Move }
@@ -60,28 +60,4 @@ test "the page deals the same wires as the code that's pinned" {
   right_tags = List.filled_by(wires.size, cellar => Move.tag(cellar, wires[cellar]))
   tab = open_job(house, seed, right_tags + [Move.switch_on])
   expect tab.is_visible("The {house.title}") and tab.is_visible("Lit in 0 climbs!")
-}
-
-test "play goes on when nothing can be saved, though the saved job is then another" {
-  tab = open_house(:cottage)
-  tab.set_storage_full(true)
-  climb(tab)
-  light_cottage(tab)
-  expect tab.is_visible("Lit in 1 climb!")
-  expect tab.has_text(css("body"), "Your progress isn't being saved.")
-}
-
-test "an undo that can't be saved is made, and the page says that it isn't saved" {
-  tab = open_house(:cottage)
-  solder(tab, ["1 2"])
-  tab.set_storage_full(true)
-  tab.click("Undo")
-  expect knots(tab, "cellar").is_empty()
-  expect tab.has_text(css("body"), "Your progress isn't being saved.")
-}
-
-test "the first move counts when nothing is saved yet, in either of two tabs" {
-  tabs = [open_tab("/"), open_tab("/")]
-  solder(tabs[each(0, 1)], ["1 2"])
-  for tab in tabs { expect knots(tab, "cellar") == ["Snip 1 and 2"] }
 }

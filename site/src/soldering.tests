@@ -1,5 +1,5 @@
 import test_tabs { css, open_tab, wait }
-import ./player { climb, figures, go_to, knots, open_house, press_ends, readout, solder }
+import ./player { figures, go_to, knots, open_house, press_ends, readout, solder }
 
 with test_tabs
 
@@ -58,20 +58,6 @@ test "a climb waits for a half-made bundle, counts once, and leaves the cellar o
   expect tab.name_of(css(".tinkerer")) == "Standing in the attic"
   expect tab.is_disabled("End 1") and tab.is_disabled("Snip 1 and 2") and tab.is_enabled("End A")
   expect tab.count(css(".wire-end[aria-pressed=true]")) == 0
-}
-
-test "two tabs work on the same job, and it outlasts a reload" {
-  tab = open_house(:townhouse)
-  other = open_tab("/")
-  press_ends(tab, "1 2")
-  solder(other, ["3 4"])
-  tab.click("Solder")
-  press_ends(tab, "14 15")
-  climb(other)
-  expect tab.count(css(".wire-end[aria-pressed=true]")) == 0
-
-  tab.reload()
-  expect knots(tab, "cellar") == ["Snip 3 and 4", "Snip 1 and 2"] and tab.is_visible("Climb down")
 }
 
 test "ends that are picked in a large house are let go on the way to a small one" {

@@ -1,5 +1,6 @@
-// The toolbox holds all of its buttons and words, in a window as narrow as 305 px.
-import test_tabs { BrowserTab, css }
+// The toolbox holds all of its buttons and words, in a window as narrow as 305 px, and hides no
+// more of the house than it has to.
+import test_tabs { BrowserTab, css, role }
 import ./player { go_to, light_cottage, open_house, press_ends, solder, start_watching }
 
 with test_tabs
@@ -61,4 +62,32 @@ test "whatever the toolbox holds is whole and inside it, from 305 px up" {
     tab.resize(width, 800)
     expect_fit(tab)
   }
+}
+
+test "on a phone, Undo is in sight with all the other buttons, and none is cut off" {
+  set_time_limit(120s)
+  tab = open_house(:manor)
+  tab.resize(390, 800)
+  solder(tab, ["1 2"])
+  press_ends(tab, "2 3")
+  expect not tab.overflows_horizontally(css("html"))
+  toolbox = tab.bounding_box(css(".toolbox"))
+  expect toolbox.x >= 0.0 and toolbox.x + toolbox.width <= 390.0
+  for label in ["Iron", "Buzzer", "Tags", "Undo", "Solder", "Snip these", "Let go"] {
+    button = tab.bounding_box(label)
+    expect toolbox.x <= button.x and button.x + button.width <= toolbox.x + toolbox.width
+    expect 0.0 <= button.y and button.y + button.height <= 800.0
+    expect not tab.overflows_horizontally(label)
+  }
+}
+
+test "the toolbox hides no more of the house with the warning than without it" {
+  set_time_limit(120s)
+  tab = open_house(:manor)
+  tab.resize(each(305, 390), 600)
+  before = tab.bounding_box(css(".toolbox"))
+  tab.set_storage_full(true)
+  solder(tab, ["1 2"])
+  expect tab.texts(role(:alert)).has("Your progress isn't being saved.")
+  expect tab.bounding_box(css(".toolbox")).y >= before.y
 }

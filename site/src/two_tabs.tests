@@ -1,4 +1,5 @@
-// A tab can be behind the saved game: it may have been frozen, or have had a question open.
+// All tabs share one game, and one can be behind it: it may have been frozen, or have had a
+// question open.
 import json
 import test_tabs { BrowserTab, css, open_blank_tab, open_tab, wait }
 import ./player {
@@ -144,4 +145,45 @@ test "any reading that's still shown is true, whatever another tab does on eithe
   glowing = tab.texts(css(".clipped, .buzzing"))
   expect glowing.is_empty()
     or glowing == job.buzzing(1).map(place => End { floor: job.floor(), place }.name())
+}
+
+test "two tabs work on the same job, and it outlasts a reload" {
+  tab = open_house(:townhouse)
+  other = open_tab("/")
+  press_ends(tab, "1 2")
+  solder(other, ["3 4"])
+  tab.click("Solder")
+  press_ends(tab, "14 15")
+  climb(other)
+  expect tab.count(css(".wire-end[aria-pressed=true]")) == 0
+
+  tab.reload()
+  expect knots(tab, "cellar") == ["Snip 3 and 4", "Snip 1 and 2"] and tab.is_visible("Climb down")
+}
+
+test "the first move counts when nothing is saved yet, in either of two tabs" {
+  tabs = [open_tab("/"), open_tab("/")]
+  solder(tabs[each(0, 1)], ["1 2"])
+  for tab in tabs { expect knots(tab, "cellar") == ["Snip 1 and 2"] }
+}
+
+test "a question about one house can't wipe another" {
+  tab = open_house(:cottage)
+  tab.click("Start over")
+  other = open_tab("/")
+  go_to(other, "Inn")
+  climb(other)
+  tab.click("Rewire")
+  expect figures(other) == ["1", "2", "0/15"]
+}
+
+test "the buzzing stops when another tab snips the joint" {
+  tab = open_house(:cottage)
+  solder(tab, ["2 3"])
+  tab.click("Buzzer")
+  press_ends(tab, "2")
+  wait(1s)
+  expect tab.texts(css(".buzzing")) == ["3"]
+  open_tab("/").click("Snip all")
+  expect tab.count(css(".buzzing")) == 0
 }

@@ -224,23 +224,6 @@ test "each house has its own moves to undo, from an old save and after a reload"
   expect tab.is_disabled("Undo")
 }
 
-test "on a phone, Undo is in sight with all the other buttons, and none is cut off" {
-  set_time_limit(120s)
-  tab = open_house(:manor)
-  tab.resize(390, 800)
-  solder(tab, ["1 2"])
-  press_ends(tab, "2 3")
-  expect not tab.overflows_horizontally(css("html"))
-  toolbox = tab.bounding_box(css(".toolbox"))
-  expect toolbox.x >= 0.0 and toolbox.x + toolbox.width <= 390.0
-  for label in ["Iron", "Buzzer", "Tags", "Undo", "Solder", "Snip these", "Let go"] {
-    button = tab.bounding_box(label)
-    expect toolbox.x <= button.x and button.x + button.width <= toolbox.x + toolbox.width
-    expect 0.0 <= button.y and button.y + button.height <= 800.0
-    expect not tab.overflows_horizontally(label)
-  }
-}
-
 test "the keys still work once the focused button has undone the last move" {
   tab = open_house(:cottage)
   solder(tab, ["2 3"])

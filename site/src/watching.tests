@@ -1,4 +1,4 @@
-import test_tabs { css, open_tab, wait }
+import test_tabs { css, wait }
 import ./player {
   climb, figures, go_to, knots, light_cottage, open_house, readout, start_over, start_watching,
   tags,
@@ -72,14 +72,4 @@ test "starting over asks first" {
   expect figures(tab)[0] == "1"
   start_over(tab)
   expect figures(tab)[0] == "0" and tab.is_visible("Climb up")
-}
-
-test "a question about one house can't wipe another" {
-  tab = open_house(:cottage)
-  tab.click("Start over")
-  other = open_tab("/")
-  go_to(other, "Inn")
-  climb(other)
-  tab.click("Rewire")
-  expect figures(other) == ["1", "2", "0/15"]
 }

@@ -1,0 +1,17 @@
+// The sound's switch.
+import test_tabs { css, wait }
+import ./player { climb, open_house, press_ends, solder }
+
+with test_tabs
+
+test "the sound can be turned on, which is remembered, and the buzzer works with it" {
+  set_time_limit(120s)
+  tab = open_house(:cottage)
+  tab.click("Turn sound on")
+  tab.reload()
+  solder(tab, ["2 3"])
+  climb(tab)
+  press_ends(tab, "B")
+  wait(1s)
+  expect tab.is_visible("Turn sound off") and tab.texts(css(".buzzing")) == ["C"]
+}
