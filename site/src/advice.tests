@@ -1,7 +1,7 @@
 import test_tabs { css }
 import ./player {
   advice, climb, go_to, light_cottage, make_first_trip, make_second_trip, marks, open_house,
-  press_ends, solder,
+  press_ends, solder, start_over,
 }
 
 with test_tabs
@@ -48,6 +48,18 @@ test "hints come one at a time, and asking in one house doesn't spoil the next" 
   expect tab.count(css(".advice p")) == 2 and tab.count(css(".advice button")) == 0
   go_to(tab, "Inn")
   expect advice(tab) == ""
+}
+
+test "the hints that were asked for outlast starting over, but not a change of house" {
+  tab = open_house(:school)
+  for label in ["Give me a hint", "Another hint", "Another hint"] { tab.click(label) }
+  hints = advice(tab)
+  expect tab.count(css(".advice p")) == 3 and tab.count(css(".advice button")) == 0
+  start_over(tab)
+  expect advice(tab) == hints
+  go_to(tab, "Inn")
+  go_to(tab, "School")
+  expect advice(tab) == "" and tab.is_visible("Give me a hint")
 }
 
 test "the coach has a stray joint snipped, since soldering over it would merge the bundles" {

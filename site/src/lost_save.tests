@@ -1,8 +1,8 @@
 // A player whose save can't be read is told so.
 import test_tabs { css, open_tab, wait }
 import ./player {
-  climb, figures, go_to, knots, open_house, open_saved_text, press_ends, save_key, saved_text,
-  solder, start_over,
+  climb, figures, go_to, knots, open_house, open_saved_text, press_ends, readout, save_key,
+  saved_text, solder, start_over, start_watching,
 }
 
 with test_tabs
@@ -92,6 +92,20 @@ test "a move in one tab doesn't take the notice from another, where it may not h
   expect tab.is_visible(notice) and not other.is_visible(notice)
 }
 
+test "the notice outlasts the electrician and another tab's solder, and goes with an undo here" {
+  tab = open_saved_text(cut_off)
+  start_watching(tab)
+  tab.click("Done")
+  expect tab.is_visible(notice)
+  other = open_tab("/")
+  solder(other, ["2 3"])
+  expect knots(tab, "cellar") == ["Snip 2 and 3"] and tab.is_visible(notice)
+
+  tab.click("Undo")
+  expect readout(tab) == "Undid soldering 2 and 3." and not tab.is_visible(notice)
+  expect knots(tab, "cellar").is_empty() and knots(other, "cellar").is_empty()
+}
+
 test "dismissing the notice leaves the stored text alone" {
   tab = open_saved_text(cut_off)
   tab.click("Dismiss the notice")
@@ -110,4 +124,19 @@ test "the notice stays in sight in a small window, however far it's scrolled" {
 
 test "a save that can't be read starts a new game" {
   expect open_saved_text(`{"first_seed":0,"house":"lighthouse"}`).is_visible("The Cottage")
+}
+
+test "an end that takes the focus is scrolled out from under the notice" {
+  set_time_limit(120s)
+  tab = open_saved_text(cut_off)
+  tab.resize(390, 600)
+  tab.click("Tags")
+  tab.focus("End 1")
+  tab.scroll_by(css("html"), 0.0, tab.bounding_box("End F").y - 10.0)
+  expect (tab.bounding_box("End F").y - 10.0).abs() < 1.0
+  expect tab.bounding_box("End F").overlaps(tab.bounding_box(css(".loss")))
+
+  tab.press("shift+tab")
+  expect tab.is_focused("End F") and tab.bounding_box("End F").y >= 0.0
+  expect not tab.bounding_box("End F").overlaps(tab.bounding_box(css(".loss")))
 }

@@ -22,3 +22,20 @@ test "commas keep the numbers in a group apart" {
   expect manor_after_two_trips().texts(css(".entry:last-child ul:last-child li"))
     == ["11", "1, 15", "3, 8", "4, 10", "6, 13", "2, 7, 12", "5, 9, 14"]
 }
+
+test "pointing at a name picks out its tag's other end and thread, and its own floor's marks" {
+  tab = open_house(:cottage)
+  solder(tab, ["2 3"])
+  climb(tab)
+  press_ends(tab, "B")
+  tab.click("Tags")
+  press_ends(tab, "2 C 3 B")
+  tab.hover(css(".notebook .name", text: "2C"))
+  expect tab.texts(css(".notebook .pointed")) == ["2C", "C2"]
+
+  // The second of six ends is 220 along the row.
+  expect tab.count(css(".thread")) == 2 and tab.count(css(".thread.pointed")) == 1
+  expect tab.count(css(".thread.pointed[d^='M220 ']")) == 1
+  expect tab.count(css(".cellar .companion:is(:nth-child(2), :nth-child(3))")) == 2
+  expect tab.count(css(".companion")) == 2
+}

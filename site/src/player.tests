@@ -131,6 +131,9 @@ pub fn light_cottage(tab: BrowserTab) {
   tab.click("Switch on")
 }
 
+// These are the attic ends of the manor's wires 1 to 15.
+pub const manor_letters = "G I O H D J L C N A E F K B M"
+
 // The manor's first trip, with three bundles of four, of which one has the broken wire.
 pub fn manor_after_one_trip() -> BrowserTab {
   tab = open_house(:manor)

@@ -2,15 +2,13 @@
 import test_tabs { BrowserTab, css, wait }
 import ./player {
   Save, climb, figures, flip_check, light_cottage, make_first_trip, manor_after_two_trips,
-  open_house, open_save, open_saved_text, press_ends, remark, save_key, saved_text, settle_cottage,
-  solder, start_watching, write_tags,
+  manor_letters, open_house, open_save, open_saved_text, press_ends, remark, save_key, saved_text,
+  settle_cottage, solder, start_watching, write_tags,
 }
 import ./rules/ends { End }
 import ./rules/houses { House, Seed }
 
 with test_tabs
-
-const manor_letters = "G I O H D J L C N A E F K B M"
 
 // Returns the houses that have a seal beside their bulbs.
 fn sealed(tab: BrowserTab) -> Text {

@@ -15,3 +15,14 @@ test "the sound can be turned on, which is remembered, and the buzzer works with
   wait(1s)
   expect tab.is_visible("Turn sound off") and tab.texts(css(".buzzing")) == ["C"]
 }
+
+test "a switch that can't be saved has a notice of its own, and the toolbox doesn't warn" {
+  notice = "Your changes couldn't be saved on this device."
+  tab = open_house(:cottage)
+  tab.set_storage_full(true)
+  tab.click("Turn sound on")
+  expect tab.is_visible("Turn sound off") and tab.is_visible(notice)
+  expect not tab.has_text(css(".toolbox"), "saved")
+  tab.click("Dismiss")
+  expect not tab.has_text(css("body"), "saved")
+}

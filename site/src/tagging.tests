@@ -1,5 +1,7 @@
 import test_tabs { css }
-import ./player { climb, figures, light_cottage, open_house, press_ends, readout, tags }
+import ./player {
+  climb, figures, light_cottage, manor_letters, open_house, press_ends, readout, tags, write_tags,
+}
 
 with test_tabs
 
@@ -78,4 +80,27 @@ test "the broken wire is shown only once the house is lit" {
   // The splice is halfway between the third end, at 147, and the twelfth, at 675.
   expect tab.count(css(".thread[d^='M146.'] + .splice[cx^='410.']")) == 1
   expect tab.count(css(".splice")) == 1 and tab.count(css(".room.lit")) == 15
+}
+
+test "three climbs over the target earn one bulb, and the manor has no next house" {
+  set_time_limit(120s)
+  tab = open_house(:manor)
+  for climbs in 0..=5 {
+    if climbs > 0 { climb(tab) }
+    expect tab.texts(css(".job-card .over dd")).join("|")
+      == if climbs >= 3 { "{climbs}" } else { "" }
+  }
+
+  write_tags(tab, manor_letters)
+  expect readout(tab)
+    == "All tagged. If any is wrong, switching on blows a fuse, which costs 2 climbs."
+  tab.click("Switch on")
+  expect tab.count(css(".award .lit")) == 1
+  expect tab.texts(css(".verdict :is(h3, p)")) == [
+    "Lit in 5 climbs!",
+    "The electrician did it in 2.",
+    "Your notes left 15 wires open.",
+    "Wire 11–E was the broken one, and is spliced now.",
+  ]
+  expect tab.texts(css(".verdict button")) == ["Play again"]
 }

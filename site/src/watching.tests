@@ -37,6 +37,25 @@ test "the plan can be stepped through, and stepping pauses it" {
   expect tab.is_visible("Lit in 0 climbs!")
 }
 
+test "the playback introduces her job, tells each move, and stops at both ends" {
+  tab = open_house(:cottage)
+  start_watching(tab)
+  tab.click("Pause")
+  expect readout(tab)
+    == "This is the job that set the target. She had the same wires and the same tools as you."
+  expect tab.is_disabled("Previous move")
+
+  var said = Map<Int, Text>()
+  for move in 1..=20 {
+    tab.click("Next move")
+    said[move] = readout(tab)
+  }
+
+  expect said[3] == "Climb 1 takes her to the attic." and said[6] == "E is silent."
+  expect said[10] == "She snips her old joints, so as to hear only the attic's."
+  expect tab.is_disabled("Next move") and tab.is_disabled("Play")
+}
+
 test "the playback names each wire only once every end has its marks" {
   set_time_limit(120s)
   tab = open_house(:mill)
