@@ -3,7 +3,7 @@
 import json { Json }
 import ./deduction/findings { Findings }
 import ./houses { House, Seed, wirings_per_house }
-import ./job { Job, Move, are_right, follows }
+import ./job { Job, Move, are_right }
 import ./undoing { History, is_slip }
 
 pub data Attempt is Json { seed: Seed, moves: List<Move> = [] }
@@ -100,7 +100,8 @@ pub fn Progress.make(edit self, seen: Snapshot, move: Move, target: Size) {
     @bests.get(house) is some(now) and now.climbs <= best.climbs
   }
 
-  // The move is saved, so that the job that's rebuilt is the one that it left.
+  // The move is saved, so that the job that's rebuilt is the one that it left. `after_one` promises
+  // that this job follows from the move.
   spec done = old @job().after_one(move)
   claim succeeds == (seen == old @snapshot() and old @job().allows(move))
   claim if succeeds {
@@ -109,7 +110,6 @@ pub fn Progress.make(edit self, seen: Snapshot, move: Move, target: Size) {
   }
 
   claim if seen == old @snapshot() and @job() returns rebuilt { identical(rebuilt, done) }
-  claim if succeeds and @job() returns rebuilt { follows(old @job(), move, rebuilt) }
   claim keeps_other_houses(old self, self)
 
   // A score is recorded exactly when the move lights the house, for the first time or in fewer

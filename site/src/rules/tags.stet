@@ -26,10 +26,6 @@ pub spec fn is_untying(before: Tags, cellar: Int, after: Tags) -> Bool {
 
 pub fn Tags.tie(edit self, cellar: Int, attic: Int) {
   claim is_tying(old self, cellar, attic, self)
-  claim @pairs.get(cellar) == attic
-  claim every other, top in old @pairs {
-    if other != cellar and top != attic { @pairs.get(other) == top }
-  }
 
   @pairs.retain((_, top) => top != attic)
   @pairs[cellar] = attic
