@@ -5,8 +5,8 @@ import widgets/toasts
 import ./state/bench
 import ./state/game
 import ./state/keys
-import ./state/replay
 import ./state/sound
+import ./state/watching
 import ./views/advice { Advice }
 import ./views/check { Check }
 import ./views/help { Help }
@@ -20,7 +20,7 @@ import ./views/toolbox { Toolbox }
 import ./views/verdict { Verdict }
 import ./views/ways_out { WaysOut }
 
-live job = replay.job_on_show
+live job = watching.job_on_show
 
 view Page() {
   <div class="page dark" on.keydown={keys.press(event)}>
@@ -45,7 +45,7 @@ view Sidebar() {
         <Advice key={game.house} house={game.house} job={@job}/>
       }
     </JobCard>
-    if replay.showing is some(showing) {
+    if watching.showing is some(showing) {
       <Playback showing={showing}/>
     } else if @job.is_lit {
       <Verdict job={@job}/>
@@ -53,7 +53,7 @@ view Sidebar() {
       <Toolbox/>
     }
     <Check job={@job}/>
-    if replay.showing is none { <WaysOut/> }
+    if watching.showing is none { <WaysOut/> }
     <Notebook job={@job}/>
   </aside>
 }

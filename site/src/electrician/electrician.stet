@@ -8,28 +8,29 @@ import ./theories
 
 pub type Stumped {}
 
-type Work { job: Job, moves: List<Move> = [] }
+// `moves` are all that she has made in `job` so far.
+type Electrician { job: Job, moves: List<Move> = [] }
 
 // Does a new job from start to finish, and returns the moves that she made.
 pub fn carry_out(house: House, take job: Job) -> List<Move> {
   var left = theories.all(job.wires(), job.has_break())
-  var work = Work { job }
-  work.make_trip(bundling.opening(house))
+  var she = Electrician { job }
+  she.make_trip(bundling.opening(house))
   loop {
-    left = theories.surviving(left, work.job.trips)
+    left = theories.surviving(left, she.job.trips)
     if theories.doubt(left) == 0 { break }
-    if work.job.climbs() >= work.job.wires() { fail Stumped {} }
-    work.make_trip(bundling.best(work.job, left))
+    if she.job.climbs() >= she.job.wires() { fail Stumped {} }
+    she.make_trip(bundling.best(she.job, left))
   }
 
-  answer = left[0].example(work.job.trips) else fail Stumped {}
-  for cellar, attic in answer.attic_places { work.make(:tag(cellar, attic)) }
-  work.make(:switch_on)
-  work.moves
+  answer = left[0].example(she.job.trips) else fail Stumped {}
+  for cellar, attic in answer.attic_places { she.make(:tag(cellar, attic)) }
+  she.make(:switch_on)
+  she.moves
 }
 
 // Solders the bundles, takes the stairs, clears away her old joints there and buzzes every group.
-fn Work.make_trip(edit self, bundles: [Group]) {
+fn Electrician.make_trip(edit self, bundles: [Group]) {
   for bundle in bundles { @make(:solder(bundle)) }
   @make(:climb)
 
@@ -41,7 +42,7 @@ fn Work.make_trip(edit self, bundles: [Group]) {
   }
 }
 
-fn Work.make(edit self, take move: Move) {
+fn Electrician.make(edit self, take move: Move) {
   @job.apply(move)
   @moves.push(move)
 }

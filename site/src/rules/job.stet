@@ -6,7 +6,7 @@ import ./deduction/notes { Notes, fits }
 import ./ends { End, Floor, places }
 import ./hearing { clean_buzz_finds_group, is_clean }
 import ./joints { Group, Joints, Limit, are_in_row, is_snipping, is_soldering }
-import ./tags { Tags, is_tying, is_untying }
+import ./tags { Tags, is_tagging, is_untagging }
 import ./trips { Trip, keeps_notes, true_groups_never_overlap }
 import ./wiring { Wiring }
 
@@ -131,8 +131,8 @@ pub fn Job.apply(edit self, move: Move) {
     :snip(chosen) => @refit(@joints(@floor()).snipped(chosen))
     :buzz(place) => @note_buzz(@existing(place))
     :climb => @trips.push(Trip { from: @floor(), soldered: @joints(@floor()).groups(@wires()) })
-    :tag(cellar, attic) => @tags.tie(@existing(cellar), @existing(attic))
-    :untag(cellar) => @tags.untie(cellar)
+    :tag(cellar, attic) => @tags.write(@existing(cellar), @existing(attic))
+    :untag(cellar) => @tags.remove(cellar)
     :switch_on => @switch_on()
   }
 }

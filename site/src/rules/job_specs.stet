@@ -66,8 +66,8 @@ pub spec fn joints_follow(before: Job, move: Move, after: Job) -> Bool {
 // The tags that are judged are those that the player wrote.
 pub spec fn tags_follow(before: Job, move: Move, after: Job) -> Bool {
   match move {
-    :tag(cellar, attic) => is_tying(before.tags, cellar, attic, after.tags)
-    :untag(cellar) => is_untying(before.tags, cellar, after.tags)
+    :tag(cellar, attic) => is_tagging(before.tags, cellar, attic, after.tags)
+    :untag(cellar) => is_untagging(before.tags, cellar, after.tags)
     else => identical(after.tags, before.tags)
   }
 }

@@ -60,7 +60,7 @@ pub fn Progress.job(self) -> Job { @house.job(@attempt().seed).after(@attempt().
 pub fn Progress.history(self) -> History {
   claim identical(result.job, @house.job(@attempt().seed).replayed(@attempt().moves))
   claim if @job() returns rebuilt { identical(result.job, rebuilt) }
-  claim every at: Int { (result.slip == at) == @has_slip_at(at) }
+  claim every at: Int { (result.slip_at == at) == @has_slip_at(at) }
 
   History(@house.job(@attempt().seed), @attempt().moves)
 }
@@ -179,9 +179,9 @@ pub fn Progress.undo(edit self, seen: Snapshot) {
   }
 
   if seen != @snapshot() { fail Outdated {} }
-  slip = @history().slip else return
-  prove @has_slip_at(slip)
-  @attempts[@house] = Attempt { ..seen.attempt, moves: seen.attempt.moves[..slip] }
+  slip_at = @history().slip_at else return
+  prove @has_slip_at(slip_at)
+  @attempts[@house] = Attempt { ..seen.attempt, moves: seen.attempt.moves[..slip_at] }
 }
 
 // Throws away the job that was seen, and starts its house again with the next wiring.

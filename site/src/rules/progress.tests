@@ -124,6 +124,6 @@ test "undoing agrees with keeping a pile of the earlier jobs" (seed: u32, house:
       }
     }
 
-    expect (progress.history().slip is none) == pile.is_empty()
+    expect (progress.history().slip_at is none) == pile.is_empty()
   }
 }

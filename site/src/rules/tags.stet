@@ -11,28 +11,28 @@ pub type Tags { pub readonly pairs: Map<Int, Int> }
 pub fn Tags.new() -> Tags { Tags { pairs: Map() } }
 
 // A new tag replaces any that either of its ends had, and no other tag comes or goes.
-pub spec fn is_tying(before: Tags, cellar: Int, attic: Int, after: Tags) -> Bool {
+pub spec fn is_tagging(before: Tags, cellar: Int, attic: Int, after: Tags) -> Bool {
   after.pairs.get(cellar) == attic and every other: Int {
     top = before.pairs.get(other)
     other == cellar or after.pairs.get(other) == if top == attic { none } else { top }
   }
 }
 
-pub spec fn is_untying(before: Tags, cellar: Int, after: Tags) -> Bool {
+pub spec fn is_untagging(before: Tags, cellar: Int, after: Tags) -> Bool {
   not after.pairs.has(cellar) and every other: Int {
     other == cellar or after.pairs.get(other) == before.pairs.get(other)
   }
 }
 
-pub fn Tags.tie(edit self, cellar: Int, attic: Int) {
-  claim is_tying(old self, cellar, attic, self)
+pub fn Tags.write(edit self, cellar: Int, attic: Int) {
+  claim is_tagging(old self, cellar, attic, self)
 
   @pairs.retain((_, top) => top != attic)
   @pairs[cellar] = attic
 }
 
-pub fn Tags.untie(edit self, cellar: Int) {
-  claim is_untying(old self, cellar, self)
+pub fn Tags.remove(edit self, cellar: Int) {
+  claim is_untagging(old self, cellar, self)
 
   _ = @pairs.swap_remove(cellar)
 }

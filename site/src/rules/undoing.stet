@@ -34,8 +34,8 @@ pub spec fn is_slip(start: Job, moves: [Move], count: Int, at: Int) -> Bool {
     and every later in at + 1..count { effect_at(start, moves, later) == :nothing }
 }
 
-// `job` is as some moves left it, and `slip` is the index of the one to undo.
-pub data History { job: Job, slip: Size? }
+// `job` is as some moves left it, and `slip_at` is the index of the one to undo.
+pub data History { job: Job, slip_at: Size? }
 
 // The page needs both after every move, so one replay finds them.
 pub fn History.new(start: Job, moves: [Move]) -> History {
@@ -46,15 +46,18 @@ pub fn History.new(start: Job, moves: [Move]) -> History {
     follows(start.replayed(moves[..at]), move, start.replayed(moves[..at + 1]))
   }
 
-  claim every at: Int { (result.slip == at) == is_slip(start, moves, moves.size, at) }
-  claim if result.slip is some(at) { have_same_record(start.replayed(moves[..at]), result.job) }
+  claim every at: Int {
+    (result.slip_at == at) == is_slip(start, moves, moves.size, at)
+  }
+
+  claim if result.slip_at is some(at) { have_same_record(start.replayed(moves[..at]), result.job) }
 
   var job = start
-  var slip: Size? = none
+  var slip_at: Size? = none
   for index, move in moves {
     invariant identical(job, start.replayed(moves[..index]))
-    invariant every at: Int { (slip == at) == is_slip(start, moves, index, at) }
-    invariant if slip is some(at) { have_same_record(start.replayed(moves[..at]), job) }
+    invariant every at: Int { (slip_at == at) == is_slip(start, moves, index, at) }
+    invariant if slip_at is some(at) { have_same_record(start.replayed(moves[..at]), job) }
 
     (record, work) = (record_of(job), work_of(job))
     job = job.after_one(move)
@@ -64,10 +67,14 @@ pub fn History.new(start: Job, moves: [Move]) -> History {
       work.is_left_in(job) == (effect_at(start, moves, index) == :nothing)
     }
 
-    if record_of(job) != record { slip = none } else if not work.is_left_in(job) { slip = index }
+    if record_of(job) != record {
+      slip_at = none
+    } else if not work.is_left_in(job) {
+      slip_at = index
+    }
   }
 
-  History { job, slip }
+  History { job, slip_at }
 }
 
 // A move can only add to the record, so counting is enough to see whether it did.

@@ -5,8 +5,8 @@ import ../rules/joints { Group }
 import ../rules/progress { Snapshot }
 import ./buzzer
 import ./game
-import ./replay
 import ./sound
+import ./watching
 
 const time_on_stairs = 900ms
 
@@ -25,7 +25,7 @@ pub var undone: Undone? = none
 // The pointer or the focus is on this end, so its companions are picked out.
 pub var pointed_at: End? = none
 
-pub live is_at_work = not game.job.is_lit and replay.showing is none
+pub live is_at_work = not game.job.is_lit and watching.showing is none
 
 pub live has_picked_joint = @picked.any(end => game.job.joints(end.floor).holds(end.place))
 

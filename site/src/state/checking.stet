@@ -3,15 +3,15 @@ import ../rules/deduction/findings { Findings }
 import ../rules/deduction/objections
 import ../rules/ends { End }
 import ./bench
-import ./replay
+import ./watching
 
 pub var is_on = false
 
 // The search runs only when its findings are read, and then not again until the notebook changes.
-live notes = replay.job_on_show.notes()
+live notes = watching.job_on_show.notes()
 pub live findings = Findings(@notes)
 
-live tags = replay.job_on_show.tags
+live tags = watching.job_on_show.tags
 pub live objection = objections.objection(@findings, @tags)
 
 // This is the end that's held for a tag, while the check is on.

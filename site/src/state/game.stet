@@ -19,7 +19,7 @@ pub live seals = @saved.value.seals
 pub live snapshot = @saved.value.snapshot()
 live history = @saved.value.history()
 pub live job = @history.job
-pub live slip: Move? = @history.slip.map(index => @snapshot.attempt.moves[index])
+pub live slip: Move? = @history.slip_at.map(index => @snapshot.attempt.moves[index])
 pub live plan = Plan(@house, @seed)
 
 // A tab that has read the game keeps it if the save is spoiled later, and so has lost nothing.

@@ -2,7 +2,7 @@
 import icons { Icon }
 import ../rules/job { Job }
 import ../state/checking
-import ../state/replay
+import ../state/watching
 import ../words/remarks
 
 pub view Check(job: Job) {
@@ -26,7 +26,7 @@ pub view Check(job: Job) {
 view Remarks(has_break: Bool) {
   found = checking.findings
 
-  <p class="tally"><SettledFlag/>{remarks.tally(found, replay.showing is not none)}</p>
+  <p class="tally"><SettledFlag/>{remarks.tally(found, watching.showing is not none)}</p>
   if found.settled() > 0 { <p class="sr-only">{remarks.settled_ends(found)}</p> }
   if checking.asked is some(end) {
     <p class="partners"><span class="flag swatch"></span>{remarks.partners(found, end)}</p>

@@ -1,6 +1,6 @@
 // This takes the toolbox's place while the electrician works.
 import icons { Icon }
-import ../state/replay { Showing }
+import ../state/watching { Showing }
 import ../words/narration
 import ./save_warning { SaveWarning }
 
@@ -18,21 +18,25 @@ pub view Playback(showing: Showing) {
       }
     </p>
     <div class="buttons">
-      <button aria-label="Previous move" disabled={showing.step == 0} on.click={replay.step_by(-1)}>
+      <button
+        aria-label="Previous move"
+        disabled={showing.step == 0}
+        on.click={watching.step_by(-1)}
+      >
         <Icon name={icons.chevron_left}/>
       </button>
       <button
-        aria-label={if replay.is_playing { "Pause" } else { "Play" }}
+        aria-label={if watching.is_playing { "Pause" } else { "Play" }}
         disabled={showing.is_over()}
         autofocus
-        on.click={replay.toggle()}
+        on.click={watching.toggle()}
       >
-        <Icon name={if replay.is_playing { icons.pause } else { icons.play }}/>
+        <Icon name={if watching.is_playing { icons.pause } else { icons.play }}/>
       </button>
-      <button aria-label="Next move" disabled={showing.is_over()} on.click={replay.step_by(1)}>
+      <button aria-label="Next move" disabled={showing.is_over()} on.click={watching.step_by(1)}>
         <Icon name={icons.chevron_right}/>
       </button>
-      <button class="primary" on.click={replay.close()}>"Done"</button>
+      <button class="primary" on.click={watching.close()}>"Done"</button>
     </div>
     <SaveWarning/>
   </section>

@@ -2,7 +2,7 @@
 import icons { Icon }
 import widgets/dialog
 import ../state/game
-import ../state/replay
+import ../state/watching
 
 pub view WaysOut() {
   <div class="row">
@@ -28,7 +28,7 @@ fn start_over() {
 
 // An unfinished house is rewired before the plan is shown, so that a reload can't keep the answer.
 fn watch() {
-  if game.job.is_lit { return replay.start(game.plan) }
+  if game.job.is_lit { return watching.start(game.plan) }
   seen = copy game.snapshot
   plan = copy game.plan
   detail = "That gives away the answer, so you'll start over afterward, with the wires shuffled."
@@ -36,5 +36,5 @@ fn watch() {
     return
   }
 
-  if game.rewire(seen) { replay.start(plan) }
+  if game.rewire(seen) { watching.start(plan) }
 }

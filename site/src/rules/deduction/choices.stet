@@ -52,7 +52,7 @@ pub fn Choices.is_crowded(self) -> Bool {
 data Matching { taken: EndSet, holders: List<Int> }
 
 // Gives each open end an option of its own, and returns those that are in each other's way if it
-// can't. Its answer is checked, so a slip here could only make the search slower.
+// can't. Its answer is checked, so a mistake here could only make the search slower.
 fn find_crowd(choices: Choices) -> EndSet {
   var matching = Matching { taken: EndSet(), holders: List.filled(widest_row, 0) }
   for cellar in 0..choices.options.size {

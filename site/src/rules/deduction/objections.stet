@@ -65,7 +65,7 @@ fn blamed_trip(notes: Notes, cellar: Int, attic: Int) -> Int? {
   claim is_to_blame(notes, result, cellar, attic)
 
   var tag = Tags()
-  tag.tie(cellar, attic)
+  tag.write(cellar, attic)
 
   for index, trip in notes.trips {
     invariant every earlier in 0..index {
