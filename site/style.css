@@ -32,8 +32,8 @@ body {
 
 dialog { border: 1px solid var(--line); background: var(--panel) }
 
-/* A control that takes the focus is scrolled clear of the notice of a lost save. */
-:root:has(.loss) .panel button { scroll-margin-top: 4.5rem }
+/* A control that takes the focus is scrolled clear of the notice of an unreadable save. */
+:root:has(.unreadable) .panel button { scroll-margin-top: 4.5rem }
 
 /* A line across the house has the stairs or a label, and then a cell for each end (layout.stet).
    The stairs give way until fifteen cells have a little over 24px each. */

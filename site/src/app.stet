@@ -6,17 +6,18 @@ import ./state/bench
 import ./state/game
 import ./state/keys
 import ./state/sound
+import ./state/unreadable
 import ./state/watching
 import ./views/advice { Advice }
 import ./views/check { Check }
 import ./views/help { Help }
 import ./views/job_card { JobCard }
-import ./views/loss_notice { LossNotice }
 import ./views/notebook { Notebook }
 import ./views/playback { Playback }
 import ./views/scene { Scene }
 import ./views/street { Street }
 import ./views/toolbox { Toolbox }
+import ./views/unreadable_notice { UnreadableNotice }
 import ./views/verdict { Verdict }
 import ./views/ways_out { WaysOut }
 
@@ -29,7 +30,7 @@ view Page() {
       <Street/>
       <div class="row end"><SoundButton/><Help/></div>
     </header>
-    if game.shows_loss { <LossNotice/> }
+    if unreadable.shows_notice { <UnreadableNotice/> }
     <tabs.Panel id="street" class="panel">
       <main><Scene key={game.house} house={game.house} job={@job}/><Sidebar/></main>
     </tabs.Panel>

@@ -120,7 +120,7 @@ test "an old save opens with its bulbs, no seal and no notice" {
     `{"first_seed":0,"house":"inn","bests":[["cottage",{"climbs":2,"target":2}]]}`
   )
   expect tab.is_visible("The Inn") and tab.count(css("[role=tab]:first-child .bulbs .lit")) == 3
-  expect sealed(tab) == "" and tab.count(css(".loss")) == 0
+  expect sealed(tab) == "" and tab.count(css(".unreadable")) == 0
 }
 
 test "a job that an old save has already lit has no seal, however sure its notes were" {

@@ -5,6 +5,7 @@ import ../rules/job { Job }
 import ../rules/progress { Score, deserves_seal }
 import ../state/checking
 import ../state/game
+import ../state/saving
 import ./save_warning { SaveWarning }
 
 pub view Verdict(job: Job) {
@@ -18,7 +19,7 @@ pub view Verdict(job: Job) {
       }
     </div>
     <h3>"Lit in {score.climbs.with_noun("climb", "climbs")}!"</h3>
-    if game.is_unsaved {
+    if saving.is_unsaved {
       <p class="danger"><strong>"This result isn't saved."</strong></p>
     }
     <p>{comparison(score)}</p>

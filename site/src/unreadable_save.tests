@@ -116,10 +116,10 @@ test "the notice stays in sight in a small window, however far it's scrolled" {
   set_time_limit(120s)
   tab = open_saved_text(cut_off)
   tab.resize(390, 600)
-  expect not tab.bounding_box(css(".loss")).overlaps(tab.bounding_box(css(".street")))
+  expect not tab.bounding_box(css(".unreadable")).overlaps(tab.bounding_box(css(".street")))
   tab.focus("Start over")
   expect tab.bounding_box(css("h1")).y < -200.0
-  expect 0.0 <= tab.bounding_box(css(".loss")).y < 100.0
+  expect 0.0 <= tab.bounding_box(css(".unreadable")).y < 100.0
 }
 
 test "a save that can't be read starts a new game" {
@@ -134,9 +134,9 @@ test "an end that takes the focus is scrolled out from under the notice" {
   tab.focus("End 1")
   tab.scroll_by(css("html"), 0.0, tab.bounding_box("End F").y - 10.0)
   expect (tab.bounding_box("End F").y - 10.0).abs() < 1.0
-  expect tab.bounding_box("End F").overlaps(tab.bounding_box(css(".loss")))
+  expect tab.bounding_box("End F").overlaps(tab.bounding_box(css(".unreadable")))
 
   tab.press("shift+tab")
   expect tab.is_focused("End F") and tab.bounding_box("End F").y >= 0.0
-  expect not tab.bounding_box("End F").overlaps(tab.bounding_box(css(".loss")))
+  expect not tab.bounding_box("End F").overlaps(tab.bounding_box(css(".unreadable")))
 }

@@ -1,4 +1,4 @@
-.loss {
+.unreadable {
   position: sticky;
   top: 0.25rem;
   z-index: 2;
