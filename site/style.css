@@ -32,9 +32,6 @@ body {
 
 dialog { border: 1px solid var(--line); background: var(--panel) }
 
-/* A control that takes the focus is scrolled clear of the notice of an unreadable save. */
-:root:has(.unreadable) .panel button { scroll-margin-top: 4.5rem }
-
 /* A line across the house has the stairs or a label, and then a cell for each end (layout.stet).
    The stairs give way until fifteen cells have a little over 24px each. */
 .line {
@@ -45,45 +42,3 @@ dialog { border: 1px solid var(--line); background: var(--panel) }
 }
 
 .cells { display: grid; grid-auto-flow: column; grid-auto-columns: minmax(0, 1fr); justify-items: center }
-
-.toolbox {
-  display: grid;
-  gap: 0.6rem;
-  padding: 0.75rem;
-  border: 1px solid var(--line);
-  border-radius: 14px;
-  background: var(--panel);
-}
-
-/* The warning's line comes out of the spacing, so the toolbox hides no more of the house for it. */
-.toolbox:has(> .save-warning) { gap: 0.25rem; padding-block: 0.4rem }
-
-.toolbox .readout { min-height: 2lh; margin: 0 }
-
-/* Buttons share a row's spare room, so they need little padding. With larger text, a row wraps. */
-.toolbox .buttons { display: flex; gap: 0.5rem }
-.toolbox .buttons button { flex: 1 }
-.toolbox button { padding-inline: 0.5rem }
-.toolbox .tools { display: flex; gap: 0.5rem }
-.toolbox > :is(.tools, .buttons) { flex-wrap: wrap }
-.toolbox .tools button { gap: 0.35rem }
-.toolbox .tools > button, .toolbox .buttons:not(.segmented) button:not(.primary) { background: var(--line) }
-.toolbox button:enabled:hover { filter: brightness(1.15) }
-.toolbox .segmented { flex: 1; width: auto; gap: 0; background: var(--night) }
-.toolbox .segmented button { padding-inline: 0.25rem }
-.toolbox .segmented [aria-pressed="true"] { background: var(--paper); color: var(--ink) }
-
-@media (width < 60rem) {
-  .toolbox { position: sticky; bottom: 0.25rem; z-index: 1 }
-
-  /* A control that takes the focus is scrolled clear of the toolbox. */
-  .scene button { scroll-margin-bottom: 12rem }
-}
-
-@media (width < 21rem) {
-  .toolbox { padding-inline: 0.4rem }
-}
-
-@media (forced-colors: active) {
-  .toolbox .segmented [aria-pressed="true"] { background: Highlight; color: HighlightText }
-}

@@ -95,7 +95,7 @@ test "three climbs over the target earn one bulb, and the manor has no next hous
   expect readout(tab)
     == "All tagged. If any is wrong, switching on blows a fuse, which costs 2 climbs."
   tab.click("Switch on")
-  expect tab.count(css(".award .lit")) == 1
+  expect tab.count(css(".award .lit")) == 1 and tab.is_focused(css(".verdict"))
   expect tab.texts(css(".verdict :is(h3, p)")) == [
     "Lit in 5 climbs!",
     "The electrician did it in 2.",

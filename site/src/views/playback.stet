@@ -2,10 +2,10 @@
 import icons { Icon }
 import ../state/watching { Showing }
 import ../words/narration
-import ./save_warning { SaveWarning }
+import ./toolbox_frame { ToolboxFrame }
 
 pub view Playback(showing: Showing) {
-  <section class="toolbox" aria-label="The electrician's plan">
+  <ToolboxFrame aria-label="The electrician's plan">
     <div class="row">
       <strong>"The electrician's plan"</strong>
       <small class="muted end">"Move {showing.step} of {showing.plan.moves.size}"</small>
@@ -38,6 +38,5 @@ pub view Playback(showing: Showing) {
       </button>
       <button class="primary" on.click={watching.close()}>"Done"</button>
     </div>
-    <SaveWarning/>
-  </section>
+  </ToolboxFrame>
 }

@@ -3,18 +3,18 @@ import icons { Drawing, Icon }
 import ../state/bench { Tool }
 import ../state/game
 import ./readout { Readout }
-import ./save_warning { SaveWarning }
+import ./toolbox_frame { ToolboxFrame }
 
 pub view Toolbox() {
-  <section class="toolbox" aria-label="Toolbox">
+  <ToolboxFrame aria-label="Toolbox">
     // Undo is beside the tools, so that it stays put as the buttons below come and go.
     <div class="tools">
-      <div class="segmented buttons" role="group" aria-label="Tools">
+      <div class="segmented" role="group" aria-label="Tools">
         <ToolButton tool={:iron} icon={icons.flame} label="Iron"/>
         <ToolButton tool={:buzzer} icon={icons.bell_ring} label="Buzzer"/>
         <ToolButton tool={:tags} icon={icons.tag} label="Tags"/>
       </div>
-      <button disabled={game.slip is none} on.click={bench.undo()}>
+      <button class="undo" disabled={game.slip is none} on.click={bench.undo()}>
         <Icon name={icons.undo_2}/>"Undo"
       </button>
     </div>
@@ -28,8 +28,7 @@ pub view Toolbox() {
         <FloorButtons/>
       }
     </div>
-    <SaveWarning/>
-  </section>
+  </ToolboxFrame>
 }
 
 view ToolButton(tool: Tool, icon: Drawing, label: Str) {

@@ -13,3 +13,6 @@
 
 p { margin: 0; color: var(--paper) }
 button { flex: none }
+
+/* A control that takes the focus is scrolled clear of the notice. */
+.unreadable ~ :global(.panel button) { scroll-margin-top: 4.5rem }

@@ -6,13 +6,13 @@ import ../rules/progress { Score, deserves_seal }
 import ../state/checking
 import ../state/game
 import ../state/saving
-import ./save_warning { SaveWarning }
+import ./toolbox_frame { ToolboxFrame }
 
 pub view Verdict(job: Job) {
   score = Score { climbs: job.climbs(), target: game.plan.target }
   open_wires = job.wires() - checking.findings.settled()
 
-  <section class="toolbox verdict" aria-label="The house is lit" tabindex="-1" autofocus>
+  <ToolboxFrame class="verdict" aria-label="The house is lit" tabindex="-1" autofocus>
     <div class="award" role="img" aria-label="{score.bulbs()} of 3 bulbs">
       for bulb in 0..3 {
         <Icon name={icons.lightbulb} class.lit={bulb < score.bulbs()}/>
@@ -52,8 +52,7 @@ pub view Verdict(job: Job) {
         </button>
       }
     </div>
-    <SaveWarning/>
-  </section>
+  </ToolboxFrame>
 }
 
 fn comparison(score: Score) -> Text {
