@@ -95,3 +95,15 @@ test "the buzzer says to snip just when that would get an end noted" {
   press_ends(tab, clip)
   expect says_to_snip == (tab.count(css(".mark.unknown")) < unknown)
 }
+
+test "a buzz through a joint here is said not to be noted, even if its group was noted before" {
+  tab = open_house(:cottage)
+  make_first_trip(tab)
+  press_ends(tab, "B")
+  tab.click("Iron")
+  solder(tab, ["B C"])
+  tab.click("Buzzer")
+  press_ends(tab, "B")
+  expect readout(tab)
+    == "Bzzz! B is connected to C. That isn't noted, since some are soldered right here. Snip them first."
+}

@@ -29,6 +29,9 @@ pub Move is Json
 
 pub type Refusal = finished | no_such_end | over_limit | tags_missing | tried_before
 
+// Whether a buzz goes in the notebook, or else why not.
+pub type Noting = noted | before_first_climb | soldered_here
+
 pub type Job {
   circuit: Circuit,
   pub readonly limit: Limit,
@@ -106,6 +109,13 @@ pub fn Job.buzzing(self, place: Int) -> Group {
   @circuit.buzzing(End { floor: @floor(), place })
 }
 
+// Decides on a buzz that reached these places. One that runs through a joint on this floor is left
+// out of the notebook, since it doesn't show how the other floor was bundled.
+pub fn Job.noting(self, buzzing: Group) -> Noting {
+  if @trips.is_empty() { return :before_first_climb }
+  if buzzing.any(place => @joints(@floor()).holds(place)) { :soldered_here } else { :noted }
+}
+
 // Returns how many tags are wrong, but only if they've already cost a fuse.
 pub fn Job.known_mistakes(self) -> Int? {
   claim (result is not none) == @blown.has(@tags)
@@ -168,8 +178,6 @@ fn Job.refit(edit self, take joints: Joints) {
   @circuit.joints(@floor()) = joints
 }
 
-// A buzz that runs through a joint on this floor is left out of the notebook, since it doesn't
-// show how the other floor was bundled.
 fn Job.note_buzz(edit self, place: Int) {
   claim identical(self, Job { ..old self, trips: @trips }) and @trips.size == old @trips.size
   claim if @can_note(place) {
@@ -179,7 +187,7 @@ fn Job.note_buzz(edit self, place: Int) {
   }
 
   group = @buzzing(place)
-  if @trips.is_empty() or group.any(other => @joints(@floor()).holds(other)) { return }
+  if @noting(group) != :noted { return }
 
   spec trip = @trips[@trips.size - 1]
   proof clean_buzz_finds_group(@circuit, End { floor: @floor(), place }, trip.soldered, group)

@@ -1,84 +1,24 @@
 // The line that says how to use the tool in hand, or what it has just done.
-import ../rules/ends { names, places, tag_name }
-import ../rules/job { Job, Move, Refusal, climbs_per_fuse }
-import ../rules/joints { Limit }
+import ../rules/job { Job }
 import ../state/bench
-import ../state/buzzer { Reading }
+import ../state/buzzer
 import ../state/game
+import ../words/readout
 
 pub view Readout() {
   <p class="readout" class.danger={bench.refusal is not none} role="status">{latest(game.job)}</p>
 }
 
 fn latest(job: Job) -> Text {
-  if bench.refusal is some(refusal) { return explain(refusal, job.limit) }
-  if buzzer.reading is some(reading) { return describe(reading, job) }
-  if bench.undone is some(undone) { return "Undid {name_of(undone.move, job)}." }
+  if bench.refusal is some(refusal) { return readout.explain(refusal, job.limit) }
+  if buzzer.reading is some(reading) {
+    return readout.after_buzz(reading.clip, reading.buzzing, job)
+  }
+
+  if bench.undone is some(undone) { return readout.after_undo(undone.move, job) }
   match bench.tool {
-    :iron if bench.picked.size >= 2 =>
-      "Pick more ends, or solder these {bench.picked.size} together."
-    :iron => "Pick two or more ends in the {job.floor().name}, then solder them into a bundle."
-    :buzzer => "Pick an end in the {job.floor().name}. The buzzer tries it against all the others."
-    :tags => tagging(job)
+    :iron => readout.for_iron(job, bench.picked)
+    :buzzer => readout.for_buzzer(job)
+    :tags => readout.for_tags(job, bench.picked)
   }
-}
-
-fn tagging(job: Job) -> Text {
-  if bench.picked is [end] {
-    return "Which end in the {end.floor.other().name} is the same wire as {end.name()}?"
-  }
-
-  if job.known_mistakes() is some(count) {
-    return "Bang! {count} tags are wrong. Fetching a new fuse took {climbs_per_fuse} climbs."
-  }
-
-  if job.tags.pairs.size == job.wires() {
-    return "All tagged. If any is wrong, switching on blows a fuse, which costs {climbs_per_fuse} climbs."
-  }
-
-  "Pick an end on each floor to tag them as one wire. That takes no climbing."
-}
-
-fn describe(reading: Reading, job: Job) -> Text {
-  clip = reading.clip
-  others = reading.buzzing.filter(place => place != clip.place)
-  if others.is_empty() {
-    return "Silence. Nothing here is connected to {clip.name()}."
-  }
-
-  heard = "Bzzz! {clip.name()} is connected to {names(clip.floor, others)}."
-  is_soldered_here = reading.buzzing.any(place => job.joints(clip.floor).holds(place))
-
-  // There's nothing to note until the first climb.
-  if is_soldered_here and not job.trips.is_empty() {
-    "{heard} That isn't noted, since some are soldered right here. Snip them first."
-  } else {
-    heard
-  }
-}
-
-// `job` is as it was just before the move.
-fn name_of(move: Move, job: Job) -> Text {
-  floor = job.floor()
-  row = places(job.wires())
-  match move {
-    :solder(chosen) => "soldering {names(floor, row.filter(place => chosen.has(place)))}"
-    :snip(chosen) => {
-      cut = row.filter(place => chosen.has(place) and job.joints(floor).holds(place))
-      "snipping {names(floor, cut)}"
-    }
-    :tag(cellar, attic) => "tagging {tag_name(cellar, attic)}"
-    :untag(cellar) =>
-      "removing {tag_name(cellar, job.tags.pairs.get(cellar) else panic("it removed a tag"))}"
-    :buzz(_) | :climb | :switch_on => panic("only bundles and tags are undone")
-  }
-}
-
-table explain(refusal: Refusal, limit: Limit) -> Str {
-  :over_limit   | :pairs_only => "This iron can only join two ends."
-  :over_limit   | _           => "There's no clamp left on this floor. Snip a bundle, or add to one."
-  :tags_missing | _           => "Tag every wire first."
-  :tried_before | _           => "These tags have already blown a fuse."
-  :no_such_end  | _           => "This house has no such end."
-  :finished     | _           => "This house is already lit."
 }

@@ -1,6 +1,6 @@
 // This takes the toolbox's place once the house is lit.
 import icons { Icon }
-import ../rules/ends { End }
+import ../rules/ends { tag_name }
 import ../rules/job { Job }
 import ../rules/progress { Score, deserves_seal }
 import ../state/checking
@@ -36,11 +36,8 @@ pub view Verdict(job: Job) {
         <Icon class="rosette" name={icons.award}/>"That earns this house its seal."
       </p>
     }
-    if job.spliced_wire() is some(place) {
-      end = End { floor: :cellar, place }
-      if job.tags.partner(end) is some(top) {
-        <p>"Wire {end.name()}–{top.name()} was the broken one, and is spliced now."</p>
-      }
+    if job.spliced_wire() is some(cellar) and job.tags.pairs.get(cellar) is some(attic) {
+      <p>"Wire {tag_name(cellar, attic)} was the broken one, and is spliced now."</p>
     }
     <div class="buttons">
       <button on.click={game.rewire(game.snapshot)}>
