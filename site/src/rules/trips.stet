@@ -10,12 +10,6 @@ import ./wiring { Wiring }
 // the buzzer has found so far on the other floor. A loose or silent end is a group of one.
 pub data Trip { from: Floor, soldered: List<Group>, heard: List<Group> = [] }
 
-// Older trips are only in the notebook, so that the house stays on the screen.
-const trips_shown = 5
-
-// Returns how many of the earliest trips have no marks on the house.
-pub fn left_off(trips: [Trip]) -> Size { max(0, trips.size - trips_shown) }
-
 // Every end that was left behind is in a soldered group. Each group that's heard is just the ends
 // that one of those links through sound wires, or else a broken wire's end by itself.
 pub spec fn Trip.is_true_of(self, wiring: Wiring) -> Bool {

@@ -4,6 +4,7 @@ import ../rules/houses { House }
 import ../rules/job { Job }
 import ../words/coach
 import ../words/stories
+import ./layout { left_off }
 
 pub view Advice(house: House, job: Job) {
   var hints_shown = 0
@@ -11,7 +12,9 @@ pub view Advice(house: House, job: Job) {
   hints = stories.hints(house)
 
   <div class="advice" aria-live="polite" tabindex="-1">
-    if house == :cottage { <p class="coach">{coach.advice(job)}</p> }
+    if house == :cottage {
+      <p class="coach">{coach.advice(job, left_off(job.trips))}</p>
+    }
     for index, hint in hints key index {
       if index < @hints_shown { <p>{hint}</p> }
     }

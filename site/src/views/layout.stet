@@ -2,6 +2,7 @@
 // stairs are down the left side, and are squeezed on a phone.
 import ../rules/ends { places }
 import ../rules/joints { Group }
+import ../rules/trips { Trip }
 
 pub const stairs_width = 110.0
 pub const row_width = 880.0
@@ -16,6 +17,12 @@ const tight_spacing = 50.0
 
 // A knot stays this far inside its outermost ends.
 const inset = 4.0
+
+// Older trips are only in the notebook, so that the house stays on the screen.
+const trips_shown = 5
+
+// Returns how many of the earliest trips have no marks on the house.
+pub fn left_off(trips: [Trip]) -> Size { max(0, trips.size - trips_shown) }
 
 pub data Point { x: F64, y: F64 }
 

@@ -2,10 +2,10 @@
 import icons { Icon }
 import ../rules/ends { End, Floor }
 import ../rules/ties { Tie }
-import ../rules/trips { Trip, left_off }
+import ../rules/trips { Trip }
 import ../state/bench
 import ./colors
-import ./layout { row_width }
+import ./layout { left_off, row_width }
 
 // This is in pixels, so that the ties are as far apart on a phone as anywhere.
 const lane_height = 6

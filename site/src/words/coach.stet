@@ -1,11 +1,12 @@
-// The coach talks a newcomer through the cottage. It goes by the job alone, so it has something
-// to say however far they stray.
+// The coach talks a newcomer through the cottage. It goes by the job as it stands, so it has
+// something to say however far they stray.
 import ../rules/ends { End, names, places }
 import ../rules/job { Job }
 import ../rules/joints { Group }
-import ../rules/trips { Trip, left_off }
+import ../rules/trips { Trip }
 
-pub fn advice(job: Job) -> Text {
+// `left_off` is how many of the earliest trips have no marks on the house.
+pub fn advice(job: Job, left_off: Size) -> Text {
   trip = job.trips.last() else return opening_advice(job)
   floor = job.floor()
   if trip.unheard() > 0 {
@@ -16,7 +17,7 @@ pub fn advice(job: Job) -> Text {
     return "The joints on this floor would carry the buzz too. Snip them all, and then buzz."
   }
 
-  if are_marks_distinct(job, job.trips[left_off(job.trips)..], []) {
+  if are_marks_distinct(job, job.trips[left_off..], []) {
     return "A wire has the same marks at both ends, and now no two wires are alike. Take the tags, match them up, and switch on."
   }
 

@@ -2,12 +2,15 @@ import random
 import ../rules/houses { House, Seed }
 import ../rules/job { Move }
 import ../rules/trips { Trip }
+import ../views/layout
 
 type Place = Int where 0 <= it < 6
 
 // These are what a newcomer might do unbidden, or else they do as they're told.
 type Whim = solder(Place, Place) | snip(Place) | buzz(Place) | climb | obey
 type Whims = List<Whim> where it.size <= 12
+
+fn advice_on_page(job: Job) -> Text { advice(job, layout.left_off(job.trips)) }
 
 // Returns the places of the ends on this floor that these words name.
 fn named_in(words: Str, job: Job) -> Group {
@@ -17,7 +20,7 @@ fn named_in(words: Str, job: Job) -> Group {
 
 // Returns the moves that the coach asks for, going only by its words.
 fn obedient_moves(job: Job) -> List<Move> {
-  words = advice(job)
+  words = advice_on_page(job)
   if words.contains("Snip them all") { return [:snip(places(6))] }
   if words.contains("Press its knot") { return [:snip(named_in(words, job))] }
   if words.contains("Buzz each end") { return places(6).map(place => Move.buzz(place)) }
@@ -53,7 +56,7 @@ test "however far a player strays, obeying the coach lights the house" (seed: Se
 
   climbs_astray = job.climbs()
   for _ in 0..20 { job = job.after(obedient_moves(job)) }
-  expect advice(job).contains("switch on") and job.climbs() <= climbs_astray + 3
+  expect advice_on_page(job).contains("switch on") and job.climbs() <= climbs_astray + 3
 
   for cellar in 0..6 {
     for attic in 0..6 {
@@ -102,7 +105,7 @@ test "the coach sends a player to the notebook just when the last five trips lea
     seed = rng.below(200)
     job = House.cottage.job(seed).after(wandering_moves(edit rng, seed, number % 15))
     on_house = job.trips[max(0, job.trips.size - 5)..]
-    expect advice(job).contains("switch on") and tell_wires_apart(job.trips)
-    expect advice(job).contains("notebook") == not tell_wires_apart(on_house)
+    expect advice_on_page(job).contains("switch on") and tell_wires_apart(job.trips)
+    expect advice_on_page(job).contains("notebook") == not tell_wires_apart(on_house)
   }
 }
